@@ -1,0 +1,15 @@
+# Notes
+
+## Open questions about the spec
+- **What is a protection's "gain over the supplied orders"?** We take the connected pairs that it adds, summed over every step of every order. So a longer order weighs more. To plan for a fixed number of failures, cut the orders to that length.
+- **What becomes of a protected node's turn to fail?** We keep the step, and nothing fails in it. The later failures don't move up, so curves with and without protection line up step for step.
+- **What is "demand"?** We take an amount between two nodes, which is served in full while they're connected. Links have no capacity and no direction.
+- **What is "the sharpest drop"?** We take the largest loss in one step. Over several curves it's the largest in any of them, and not in their mean, which would smooth away collapses that come at different steps.
+
+## Rules that must always hold
+1. Every point on a curve is what I'd get by counting directly after those failures.
+2. Connected pairs never increase as more nodes fail.
+3. Each node that's chosen for protection gives the largest gain over my orders, given the ones already chosen.
+4. The gain that I'm told is the gain that I get, and protecting a node never makes things worse.
+5. No step loses more than the one that's reported as the sharpest drop.
+6. Input that makes no sense is refused, and never turned into a plausible curve.
