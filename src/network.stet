@@ -1,0 +1,79 @@
+// A network that has been checked, and indexed by node.
+
+import ./problem { Problem }
+
+// With more nodes than this, the number of pairs wouldn't fit in an Int.
+const max_nodes = 1 << 32
+
+// Joins two nodes, in both directions.
+pub data Link { from: Int, to: Int }
+
+// An amount of traffic between two nodes, which is served in full while they're connected.
+pub data Demand { from: Int, to: Int, amount: Int }
+
+// The nodes are numbered from 0 to node_count - 1.
+pub type Network {
+  pub readonly node_count: Size,
+  pub readonly links: List<Link>,
+  pub readonly demands: List<Demand>,
+  // For each node, the other end of each of its links.
+  internal readonly neighbors: List<List<Int>>,
+  // For each node, the demands that start or end there.
+  internal readonly demands_at: List<List<Demand>>,
+}
+
+// A link may be repeated, and a link or a demand may have the same node at both ends.
+pub fn Network.new(node_count: Int, links: [Link], demands: [Demand] = []) -> Network
+    fails Problem {
+  if not 0 <= node_count <= max_nodes { fail :bad_node_count(node_count) }
+  check_links(node_count, links)
+  check_demands(node_count, demands)
+  Network {
+    node_count,
+    links,
+    demands,
+    neighbors: index_links(node_count, links),
+    demands_at: index_demands(node_count, demands),
+  }
+}
+
+internal fn check_node(node_count: Size, node: Int) fails Problem {
+  if not 0 <= node < node_count { fail :unknown_node(node) }
+}
+
+fn check_links(node_count: Size, links: [Link]) fails Problem {
+  for link in links {
+    check_node(node_count, link.from)
+    check_node(node_count, link.to)
+  }
+}
+
+fn check_demands(node_count: Size, demands: [Demand]) fails Problem {
+  var total = 0
+  for demand in demands {
+    check_node(node_count, demand.from)
+    check_node(node_count, demand.to)
+    if demand.amount < 0 { fail :negative_demand(demand.amount) }
+    total = total.checked_add(demand.amount) else fail :too_much_demand
+  }
+}
+
+fn index_links(node_count: Size, links: [Link]) -> List<List<Int>> {
+  var neighbors = List.filled(node_count, List<Int>())
+  for link in links {
+    neighbors[link.from].push(link.to)
+    neighbors[link.to].push(link.from)
+  }
+
+  neighbors
+}
+
+fn index_demands(node_count: Size, demands: [Demand]) -> List<List<Demand>> {
+  var demands_at = List.filled(node_count, List<Demand>())
+  for demand in demands {
+    demands_at[demand.from].push(demand)
+    if demand.to != demand.from { demands_at[demand.to].push(demand) }
+  }
+
+  demands_at
+}

@@ -1,0 +1,14 @@
+// The reasons why input is refused.
+
+pub type Problem = bad_node_count(Int) | unknown_node(Int) | negative_demand(Int) | too_much_demand
+
+Problem is Shown {
+  fn text(self) -> Text {
+    match self {
+      :bad_node_count(count) => "a network has from 0 to 2^32 nodes, and not {count}"
+      :unknown_node(node) => "the network has no node {node}"
+      :negative_demand(amount) => "a demand of {amount} is negative"
+      :too_much_demand => "the demands add up to more than 2^63 - 1"
+    }
+  }
+}
