@@ -2,10 +2,15 @@
 
 pub module
 
+part src/replay
+
+import ./src/failures { check_order, mark, spared }
 import ./src/network as networks
 import ./src/problem
+import ./src/survivors as surviving { Survivors }
 
 pub type Network = networks.Network
 pub type Link = networks.Link
 pub type Demand = networks.Demand
 pub type Problem = problem.Problem
+pub type Point = surviving.Point

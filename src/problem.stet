@@ -1,6 +1,11 @@
 // The reasons why input is refused.
 
-pub type Problem = bad_node_count(Int) | unknown_node(Int) | negative_demand(Int) | too_much_demand
+pub type Problem =
+  | bad_node_count(Int)
+  | unknown_node(Int)
+  | negative_demand(Int)
+  | too_much_demand
+  | repeated_node(Int)
 
 Problem is Shown {
   fn text(self) -> Text {
@@ -9,6 +14,7 @@ Problem is Shown {
       :unknown_node(node) => "the network has no node {node}"
       :negative_demand(amount) => "a demand of {amount} is negative"
       :too_much_demand => "the demands add up to more than 2^63 - 1"
+      :repeated_node(node) => "node {node} is in an order twice"
     }
   }
 }

@@ -1,0 +1,58 @@
+// A slow, plain version of the package, written from the spec, and small networks to try it on.
+
+import crumble { Demand, Link, Network, Point }
+import random
+
+// Counts a point from nothing, by searching outward from each node that's up.
+pub fn direct_count(network: Network, failed: [Int], protected: [Int]) -> Point {
+  is_up = List.filled_by(network.node_count, node => protected.has(node) or not failed.has(node))
+  reached = List.filled_by(network.node_count, node => reachable(network, is_up, node))
+  Point {
+    largest: reached.map(nodes => nodes.size).max() else 0,
+    pairs: reached.sum(nodes => max(nodes.size - 1, 0)) / 2,
+    served: network.demands.filter(it => reached[it.from].has(it.to)).sum(it => it.amount),
+  }
+}
+
+fn reachable(network: Network, is_up: [Bool], start: Int) -> List<Int> {
+  if not is_up[start] { return [] }
+  var found: List<Int> = [start], at = 0
+  while at < found.size {
+    for link in network.links {
+      if link.from == found[at] and is_up[link.to] { found.push_unique(link.to) }
+      if link.to == found[at] and is_up[link.from] { found.push_unique(link.from) }
+    }
+
+    at += 1
+  }
+
+  found
+}
+
+// Runs from no links to two for each node, and may have loops and repeated links.
+pub fn random_network(edit rng: random.Rng, node_count: Size) -> Network {
+  var links = List<Link>(), demands = List<Demand>()
+  for _ in 0..rng.between(0, 2 * node_count) {
+    links.push(Link { from: rng.below(node_count), to: rng.below(node_count) })
+  }
+
+  for _ in 0..rng.between(0, 2 * node_count) {
+    (from, to) = (rng.below(node_count), rng.below(node_count))
+    demands.push(Demand { from, to, amount: rng.below(1000) })
+  }
+
+  Network(node_count, links, demands)
+}
+
+// Half the time it's all of the nodes.
+pub fn random_nodes(edit rng: random.Rng, node_count: Size) -> List<Int> {
+  count = if rng.chance(0.5) { node_count } else { rng.between(0, node_count) }
+  rng.sample(List.filled_by(node_count, node => node), count)
+}
+
+pub fn links_of(ends: [(Int, Int)]) -> List<Link> { ends.map(((from, to)) => Link { from, to }) }
+
+// Links each node to the next.
+pub fn chain(node_count: Size) -> Network {
+  Network(node_count, List.filled_by(node_count - 1, from => Link { from, to: from + 1 }))
+}

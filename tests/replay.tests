@@ -1,0 +1,61 @@
+import crumble { Demand, Network, Point, replay }
+import random
+import ./model { chain, direct_count, links_of, random_network, random_nodes }
+
+test "a chain breaks in the middle, and then wears away" {
+  demands = [Demand { from: 0, to: 4, amount: 100 }, Demand { from: 4, to: 3, amount: 7 }]
+  network = Network(5, chain(5).links, demands)
+  expect replay(network, [2, 0, 4, 1, 3]).points == [
+    Point { largest: 5, pairs: 10, served: 107 },
+    Point { largest: 2, pairs: 2, served: 7 },
+    Point { largest: 2, pairs: 1, served: 7 },
+    Point { largest: 1, pairs: 0, served: 0 },
+    Point { largest: 1, pairs: 0, served: 0 },
+    Point { largest: 0, pairs: 0, served: 0 },
+  ]
+}
+
+test "an order may leave nodes out" {
+  expect replay(chain(4), [3]).points.map(point => point.pairs) == [6, 3]
+  expect replay(chain(4), []).points.map(point => point.pairs) == [6]
+}
+
+test "an empty network has one point" {
+  expect replay(Network(0, []), []).points == [Point { largest: 0, pairs: 0, served: 0 }]
+}
+
+test "a protected node's step passes with no change" {
+  expect replay(chain(3), [1, 0, 2], protected: [1]).points.map(it => it.pairs) == [3, 3, 1, 0]
+}
+
+test "loops and repeated links add no pairs" {
+  network = Network(2, links_of([(0, 0), (0, 1), (1, 0)]))
+  expect replay(network, [1, 0]).points.map(point => point.pairs) == [1, 0, 0]
+}
+
+test "a demand within one node is served while that node is up" {
+  network = Network(2, [], [Demand { from: 1, to: 1, amount: Int.max_value() }])
+  expect replay(network, [0, 1]).points.map(it => it.served)
+    == [Int.max_value(), Int.max_value(), 0]
+}
+
+test "a bad order or protected node is refused" {
+  expect replay(chain(3), [0, 3]) fails :unknown_node(3)
+  expect replay(chain(3), [-1]) fails :unknown_node(-1)
+  expect replay(chain(3), [1, 2, 1]) fails :repeated_node(1)
+  expect replay(chain(3), [0], protected: [3]) fails :unknown_node(3)
+}
+
+test "every point equals a direct count, and pairs never increase" (seed: u32) {
+  var rng = random.new(seed)
+  network = random_network(edit rng, rng.below(15))
+  order = random_nodes(edit rng, network.node_count)
+  protected = copy random_nodes(edit rng, network.node_count).first_items(rng.below(3))
+  points = replay(network, order, protected).points
+
+  expect points.size == order.size + 1
+  for step, point in points {
+    expect point == direct_count(network, order[..step], protected)
+    expect step == 0 or point.pairs <= points[step - 1].pairs
+  }
+}
