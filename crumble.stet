@@ -2,8 +2,9 @@
 
 pub module
 
-part src/replay
+part src/replay, src/orders
 
+import random
 import ./src/failures { check_order, mark, spared }
 import ./src/network as networks
 import ./src/problem

@@ -37,6 +37,13 @@ pub fn Network.new(node_count: Int, links: [Link], demands: [Demand] = []) -> Ne
   }
 }
 
+// Counts the other nodes that a node is linked to.
+pub fn Network.neighbor_count(self, node: Int) -> Size {
+  require 0 <= node < @node_count
+
+  Set.of(@neighbors[node]).count(neighbor => neighbor != node)
+}
+
 internal fn check_node(node_count: Size, node: Int) fails Problem {
   if not 0 <= node < node_count { fail :unknown_node(node) }
 }

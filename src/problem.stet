@@ -6,6 +6,8 @@ pub type Problem =
   | negative_demand(Int)
   | too_much_demand
   | repeated_node(Int)
+  | wrong_number_count(Int)
+  | not_a_number(Int)
 
 Problem is Shown {
   fn text(self) -> Text {
@@ -15,6 +17,8 @@ Problem is Shown {
       :negative_demand(amount) => "a demand of {amount} is negative"
       :too_much_demand => "the demands add up to more than 2^63 - 1"
       :repeated_node(node) => "node {node} is in an order twice"
+      :wrong_number_count(count) => "each node needs one number, but the list has {count}"
+      :not_a_number(node) => "the number for node {node} is NaN"
     }
   }
 }
