@@ -2,7 +2,7 @@
 
 pub module
 
-part src/replay, src/orders
+part src/replay, src/orders, src/summary
 
 import random
 import ./src/failures { check_order, mark, spared }

@@ -8,6 +8,8 @@ pub type Problem =
   | repeated_node(Int)
   | wrong_number_count(Int)
   | not_a_number(Int)
+  | no_curves
+  | uneven_curves
 
 Problem is Shown {
   fn text(self) -> Text {
@@ -19,6 +21,8 @@ Problem is Shown {
       :repeated_node(node) => "node {node} is in an order twice"
       :wrong_number_count(count) => "each node needs one number, but the list has {count}"
       :not_a_number(node) => "the number for node {node} is NaN"
+      :no_curves => "there are no curves to summarize"
+      :uneven_curves => "the curves have different numbers of steps"
     }
   }
 }

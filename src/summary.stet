@@ -1,0 +1,85 @@
+// Sums up how one measure decays over some curves.
+
+part of crumble
+
+pub type Measure = largest | pairs | served
+
+// One step of one curve, from point step - 1 to point step. Its node is order[step - 1].
+pub data Drop { curve: Int, step: Int, loss: Int }
+
+// How a measure varies over the curves at one point.
+pub data Spread { lowest: Int, mean: F64, highest: Int }
+
+pub data Summary {
+  // One for each point of the curves.
+  spreads: List<Spread>,
+  // The mean over all the points, as a share of the mean at the start, or none if that's 0.
+  share_kept: F64?,
+  // The first step after which the mean is at most half of what it was at the start, or none if it
+  // never falls that far or started at 0.
+  half_life: Int?,
+  sharpest_drop: Drop?,
+}
+
+pub fn Curve.value(self, step: Int, measure: Measure) -> Int {
+  require 0 <= step < @points.size
+
+  point = @points[step]
+  match measure {
+    :largest => point.largest
+    :pairs => point.pairs
+    :served => point.served
+  }
+}
+
+// Returns the step that loses the most in any of the curves, or none if nothing is ever lost. A tie
+// goes to the earlier curve, and then to the earlier step.
+pub fn sharpest_drop(curves: [Curve], measure: Measure) -> Drop? {
+  var sharpest: Drop? = none
+  for index, curve in curves {
+    for step in 1..curve.points.size {
+      loss = curve.value(step - 1, measure) - curve.value(step, measure)
+      if loss > (sharpest?.loss else 0) { sharpest = Drop { curve: index, step, loss } }
+    }
+  }
+
+  sharpest
+}
+
+// The curves have to be equally long, since a short one says nothing about the later steps.
+pub fn summarize(curves: [Curve], measure: Measure) -> Summary fails Problem {
+  first = curves.first() else fail :no_curves
+  if curves.any(curve => curve.points.size != first.points.size) { fail :uneven_curves }
+
+  var spreads = List<Spread>(), totals = List<i128>()
+  for step in 0..first.points.size {
+    var lowest = first.value(step, measure), highest = lowest, total: i128 = 0
+    for curve in curves {
+      value = curve.value(step, measure)
+      lowest = min(lowest, value)
+      highest = max(highest, value)
+      total += value
+    }
+
+    spreads.push(Spread { lowest, mean: F64(total) / F64(curves.size), highest })
+    totals.push(total)
+  }
+
+  Summary {
+    spreads,
+    share_kept: share_kept(totals),
+    half_life: half_life(totals),
+    sharpest_drop: sharpest_drop(curves, measure),
+  }
+}
+
+fn share_kept(totals: [i128]) -> F64? {
+  if totals[0] == 0 { return none }
+  F64(totals.sum()) / (F64(totals[0]) * F64(totals.size))
+}
+
+// Compares exact totals, since rounding a mean could move the answer by a step.
+fn half_life(totals: [i128]) -> Int? {
+  if totals[0] == 0 { return none }
+  totals.find_where(total => total <= totals[0] / 2)
+}
