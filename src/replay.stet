@@ -13,9 +13,7 @@ pub fn replay(network: Network, order: [Int], protected: [Int] = []) -> Curve fa
 }
 
 fn trace_curve(network: Network, order: [Int], is_protected: [Bool]) -> Curve {
-  var survivors = Survivors(network)
-  for node in spared(order, is_protected) { survivors.restore(network, node) }
-
+  var survivors = Survivors.of(network, spared(order, is_protected))
   var points = List.filled(order.size + 1, survivors.point())
   for step, node in reverse order {
     if not is_protected[node] { survivors.restore(network, node) }

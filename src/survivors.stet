@@ -14,21 +14,31 @@ pub data Point {
 }
 
 // A node that's down is a piece of its own.
-pub type Survivors { is_up: List<Bool>, pieces: Pieces, largest: Int, served: Int }
+pub type Survivors {
+  pub readonly is_up: List<Bool>,
+  pub readonly pieces: Pieces,
+  largest: Int,
+  served: Int,
+}
 
-// Every node starts down.
-pub fn Survivors.new(network: Network) -> Survivors {
-  Survivors {
+// These nodes are up, and the rest are down.
+pub fn Survivors.of(network: Network, nodes: [Int]) -> Survivors {
+  var survivors = Survivors {
     is_up: List.filled(network.node_count, false),
     pieces: Pieces(network.node_count),
     largest: 0,
     served: 0,
   }
+
+  for node in nodes { survivors.restore(network, node) }
+  survivors
 }
 
 pub fn Survivors.point(self) -> Point {
   Point { largest: @largest, pairs: @pieces.pairs, served: @served }
 }
+
+pub fn Survivors.into_pieces(take self) -> Pieces { @pieces }
 
 // Brings back a node that's down, with its links to the nodes that are up.
 pub fn Survivors.restore(edit self, network: Network, node: Int) {

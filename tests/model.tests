@@ -56,3 +56,15 @@ pub fn links_of(ends: [(Int, Int)]) -> List<Link> { ends.map(((from, to)) => Lin
 pub fn chain(node_count: Size) -> Network {
   Network(node_count, List.filled_by(node_count - 1, from => Link { from, to: from + 1 }))
 }
+
+// Adds up the connected pairs at every point of every order.
+pub fn direct_total(network: Network, orders: [List<Int>], protected: [Int]) -> Int {
+  var total = 0
+  for order in orders {
+    for step in 0..=order.size {
+      total += direct_count(network, order[..step], protected).pairs
+    }
+  }
+
+  total
+}

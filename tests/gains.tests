@@ -1,0 +1,38 @@
+import crumble { Network, replay }
+import random
+import ../src/failures { mark }
+import ../src/gains { add_gains }
+import ./model { chain, direct_total, random_network, random_nodes }
+
+fn gains_of(network: Network, order: [Int], protected: [Int]) -> List<i128> {
+  var gains = List.filled(network.node_count, i128(0))
+  add_gains(network, order, mark(network.node_count, protected), edit gains)
+  gains
+}
+
+test "a node gains the pairs that it would join, in each step that it's down" {
+  // Node 2 would add 8 pairs, and then 5. Node 0 would add 1.
+  expect gains_of(chain(5), [2, 0], []) == [1, 0, 13, 0, 0]
+}
+
+test "every node's gain equals a direct count with and without it" (seed: u32) {
+  var rng = random.new(seed)
+  network = random_network(edit rng, rng.below(10))
+  order = random_nodes(edit rng, network.node_count)
+  protected = copy random_nodes(edit rng, network.node_count).first_items(rng.below(3))
+  without = direct_total(network, [order], protected)
+  for node, gain in gains_of(network, order, protected) {
+    expect gain == direct_total(network, [order], protected + [node]) - without
+  }
+}
+
+// Small networks seldom have two large pieces that take turns at being a node's anchor.
+test "in larger networks, every node's gain equals a replay with and without it" {
+  var rng = random.new(each(0..20))
+  network = random_network(edit rng, 120)
+  order = random_nodes(edit rng, 120)
+  without = replay(network, order).points.sum(point => point.pairs)
+  for node, gain in gains_of(network, order, []) {
+    expect gain == replay(network, order, [node]).points.sum(point => point.pairs) - without
+  }
+}
