@@ -2,10 +2,11 @@
 
 pub module
 
-part src/replay, src/orders, src/summary
+part src/replay, src/orders, src/summary, src/protection
 
 import random
 import ./src/failures { check_order, mark, spared }
+import ./src/gains { add_gains }
 import ./src/network as networks
 import ./src/problem
 import ./src/survivors as surviving { Survivors }
