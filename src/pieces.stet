@@ -4,6 +4,8 @@
 // it's relabeled, so all the merges together take O(n log n), and finding a node's piece is one
 // read.
 
+import ./counting { count_nodes, count_pairs, no_pairs, nodes_add, pairs_across, same_nodes }
+
 // A piece has the number of one of its members.
 pub type Pieces {
   pub readonly piece_of: List<Int>,
@@ -12,9 +14,48 @@ pub type Pieces {
   // The pairs of nodes that are in the same piece.
   pub readonly pairs: Int,
 }
+  claim @members.size == @piece_of.size
+  claim every piece in @piece_of { 0 <= piece < @piece_of.size and @piece_of[piece] == piece }
+  claim every piece, nodes in @members { lists_members(@piece_of, piece, nodes) }
+  claim @pairs == pairs_within(@piece_of)
+
+// Whether these are the piece's nodes, each of them once.
+pub spec fn lists_members(piece_of: [Int], piece: Int, nodes: [Int]) -> Bool {
+  nodes.size == piece_size(piece_of, piece)
+    and (every node in nodes { 0 <= node < piece_of.size and piece_of[node] == piece })
+    and (every node in 0..piece_of.size {
+      if piece_of[node] == piece { nodes.has(node) }
+    })
+    and every j in 0..nodes.size {
+      every i in 0..j { nodes[i] != nodes[j] }
+    }
+}
+
+pub spec fn piece_size(piece_of: [Int], piece: Int) -> Int {
+  count_nodes(piece_of.size, node => piece_of.get(node) == piece)
+}
+
+pub spec fn pairs_within(piece_of: [Int]) -> Int {
+  count_pairs(piece_of.size, (a, b) => piece_of.get(a) == piece_of.get(b))
+}
+
+// Whether the small piece's nodes have moved to the large one, and no others have moved.
+pub spec fn is_merged(was: [Int], now: [Int], small: Int, large: Int) -> Bool {
+  now.size == was.size and every node in 0..was.size {
+    now[node] == if was[node] == small { large } else { was[node] }
+  }
+}
+
+// Whether these are the numbers of two different pieces.
+pub spec fn are_apart(piece_of: [Int], a: Int, b: Int) -> Bool {
+  a != b and piece_of.get(a) == a and piece_of.get(b) == b
+}
 
 // Each node starts as a piece of its own.
 pub fn Pieces.new(node_count: Size) -> Pieces {
+  claim result.piece_of == range_list(0, node_count)
+
+  proof all_alone(node_count)
   Pieces {
     piece_of: List.filled_by(node_count, node => node),
     members: List<List<Int>>.filled_by(node_count, node => [node]),
@@ -33,8 +74,62 @@ pub fn Pieces.separating(self, a: Int, b: Int) -> (Int, Int)? {
 
 // Moves the members of one piece to another.
 pub fn Pieces.merge(edit self, small: Int, large: Int) {
+  proved require are_apart(@piece_of, small, large)
+  claim is_merged(old @piece_of, @piece_of, small, large)
+
+  spec was = @piece_of
   moved = replace(edit @members[small], [])
-  for node in moved { @piece_of[node] = large }
+  for at, node in moved {
+    invariant @piece_of.size == was.size
+    invariant every x in 0..was.size {
+      @piece_of[x] == if moved[..at].has(x) { large } else { was[x] }
+    }
+
+    @piece_of[node] = large
+  }
+
+  proof sizes_after_merge(was, @piece_of, small, large)
+  proof pairs_after_merge(was, @piece_of, small, large)
   @pairs += moved.size * @members[large].size
   @members[large].extend(moved)
+}
+
+proof fn all_alone(n: Int) {
+  spec piece_of = range_list(0, n)
+
+  require n >= 0
+
+  claim pairs_within(piece_of) == 0
+  claim every piece in 0..n { piece_size(piece_of, piece) == 1 }
+
+  no_pairs(n, (a, b) => piece_of.get(a) == piece_of.get(b))
+  prove every piece in 0..n { piece_size(piece_of, piece) == 1 } by {
+    count_differs_at(range_list(0, n), piece, node => piece_of.get(node) == piece, _ => false)
+  }
+}
+
+pub proof fn sizes_after_merge(was: [Int], now: [Int], small: Int, large: Int) {
+  require small != large, is_merged(was, now, small, large)
+  claim piece_size(now, small) == 0
+  claim piece_size(now, large) == piece_size(was, small) + piece_size(was, large)
+  claim every piece in 0..was.size {
+    if piece != small and piece != large { piece_size(now, piece) == piece_size(was, piece) }
+  } by {
+    same_nodes(was.size, x => now.get(x) == piece, x => was.get(x) == piece)
+  }
+
+  nodes_add(was.size, x => now.get(x) == large, x => was.get(x) == small, x => was.get(x) == large)
+}
+
+proof fn pairs_after_merge(was: [Int], now: [Int], small: Int, large: Int) {
+  require small != large, is_merged(was, now, small, large)
+  claim pairs_within(now) == pairs_within(was) + piece_size(was, small) * piece_size(was, large)
+
+  pairs_across(
+    was.size,
+    (a, b) => was.get(a) == was.get(b),
+    (a, b) => now.get(a) == now.get(b),
+    x => was.get(x) == small,
+    x => was.get(x) == large,
+  )
 }

@@ -1,0 +1,83 @@
+// Counts of nodes and of pairs of nodes, for claims and their proofs.
+
+// The nodes below n that pass a test.
+pub spec fn count_nodes(n: Int, passes: fn(Int) -> Bool) -> Int { range_list(0, n).count(passes) }
+
+// The pairs of different nodes below n that are related. Each pair counts once.
+pub spec fn count_pairs(n: Int, related: fn(Int, Int) -> Bool) -> Int {
+  range_list(0, n).sum(b => count_nodes(b, a => related(a, b)))
+}
+
+pub proof fn same_nodes(n: Int, f: fn(Int) -> Bool, g: fn(Int) -> Bool) {
+  require every node in 0..n { f(node) == g(node) }
+  claim count_nodes(n, f) == count_nodes(n, g)
+}
+
+// The nodes in two groups that don't overlap.
+pub proof fn nodes_add(n: Int, both: fn(Int) -> Bool, f: fn(Int) -> Bool, g: fn(Int) -> Bool) {
+  require every node in 0..n { Int(both(node)) == Int(f(node)) + Int(g(node)) }
+  claim count_nodes(n, both) == count_nodes(n, f) + count_nodes(n, g)
+
+  if n > 0 { nodes_add(n - 1, both, f, g) }
+}
+
+pub proof fn fewer_pairs(n: Int, f: fn(Int, Int) -> Bool, g: fn(Int, Int) -> Bool) {
+  require every b in 0..n {
+    every a in 0..b {
+      if f(a, b) { g(a, b) }
+    }
+  }
+
+  claim count_pairs(n, f) <= count_pairs(n, g)
+
+  if n > 0 { fewer_pairs(n - 1, f, g) }
+}
+
+pub proof fn same_pairs(n: Int, f: fn(Int, Int) -> Bool, g: fn(Int, Int) -> Bool) {
+  require every b in 0..n {
+    every a in 0..b { f(a, b) == g(a, b) }
+  }
+
+  claim count_pairs(n, f) == count_pairs(n, g)
+
+  fewer_pairs(n, f, g)
+  fewer_pairs(n, g, f)
+}
+
+pub proof fn no_pairs(n: Int, related: fn(Int, Int) -> Bool) {
+  require every b in 0..n {
+    every a in 0..b { not related(a, b) }
+  }
+
+  claim count_pairs(n, related) == 0
+}
+
+// Relating each node of one group to each node of another adds the product of their sizes.
+pub proof fn pairs_across(
+  n: Int,
+  was: fn(Int, Int) -> Bool,
+  now: fn(Int, Int) -> Bool,
+  left: fn(Int) -> Bool,
+  right: fn(Int) -> Bool,
+) {
+  require every node in 0..n { not (left(node) and right(node)) }
+  require every b in 0..n {
+    every a in 0..b {
+      Int(now(a, b)) == Int(was(a, b)) + Int((left(a) and right(b)) or (right(a) and left(b)))
+    }
+  }
+
+  claim count_pairs(n, now) == count_pairs(n, was) + count_nodes(n, left) * count_nodes(n, right)
+
+  if n > 0 {
+    b = n - 1
+    pairs_across(b, was, now, left, right)
+    if left(b) {
+      nodes_add(b, a => now(a, b), a => was(a, b), right)
+    } else if right(b) {
+      nodes_add(b, a => now(a, b), a => was(a, b), left)
+    } else {
+      same_nodes(b, a => now(a, b), a => was(a, b))
+    }
+  }
+}
