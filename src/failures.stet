@@ -5,8 +5,12 @@ import ./problem { Problem }
 
 // A node can't fail twice, so an order that repeats one was probably meant to name another.
 pub fn check_order(node_count: Size, order: [Int]) fails Problem {
+  claim succeeds == is_order(node_count, order)
+
   var is_seen = List.filled(node_count, false)
-  for node in order {
+  for at, node in order {
+    invariant is_order(node_count, order[..at]) and marks(is_seen, node_count, order[..at])
+
     check_node(node_count, node)
     if is_seen[node] { fail :repeated_node(node) }
     is_seen[node] = true
@@ -15,8 +19,13 @@ pub fn check_order(node_count: Size, order: [Int]) fails Problem {
 
 // Returns, for each node of the network, whether it's one of these.
 pub fn mark(node_count: Size, nodes: [Int]) -> List<Bool> fails Problem {
+  claim succeeds == are_nodes(node_count, nodes)
+  claim if succeeds { marks(result, node_count, nodes) }
+
   var is_marked = List.filled(node_count, false)
-  for node in nodes {
+  for at, node in nodes {
+    invariant are_nodes(node_count, nodes[..at]) and marks(is_marked, node_count, nodes[..at])
+
     check_node(node_count, node)
     is_marked[node] = true
   }
@@ -26,13 +35,41 @@ pub fn mark(node_count: Size, nodes: [Int]) -> List<Bool> fails Problem {
 
 // Returns the nodes that are still up after the whole order.
 pub fn spared(order: [Int], is_protected: [Bool]) -> List<Int> {
+  claim is_order(is_protected.size, result)
+  claim every node in 0..is_protected.size {
+    result.has(node) == (is_protected[node] or not order.has(node))
+  }
+
   var is_up = List.filled(is_protected.size, true)
-  for node in order { is_up[node] = is_protected[node] }
+  for at, node in order {
+    invariant is_up.size == is_protected.size
+    invariant every x in 0..is_up.size { is_up[x] == (is_protected[x] or not order[..at].has(x)) }
+
+    is_up[node] = is_protected[node]
+  }
 
   var nodes = List<Int>()
   for node in 0..is_up.size {
+    invariant is_order(node, nodes) and marks(is_up[..node], node, nodes)
+
     if is_up[node] { nodes.push(node) }
   }
 
   nodes
+}
+
+pub spec fn are_nodes(node_count: Int, nodes: [Int]) -> Bool {
+  every node in nodes { 0 <= node < node_count }
+}
+
+// Whether these are nodes of the network, and none of them is there twice.
+pub spec fn is_order(node_count: Int, order: [Int]) -> Bool {
+  are_nodes(node_count, order) and every j in 0..order.size {
+    every i in 0..j { order[i] != order[j] }
+  }
+}
+
+// Whether there's a flag for each node of the network, which is set just for these nodes.
+pub spec fn marks(flags: [Bool], node_count: Int, nodes: [Int]) -> Bool {
+  flags.size == node_count and every node in 0..node_count { flags[node] == nodes.has(node) }
 }

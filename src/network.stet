@@ -21,10 +21,21 @@ pub type Network {
   // For each node, the demands that start or end there.
   internal readonly demands_at: List<List<Demand>>,
 }
+  claim links_fit(@node_count, @links) and demands_fit(@node_count, @demands)
+  claim @neighbors.size == @node_count and lists_neighbors(@links, @neighbors)
+  claim @demands_at.size == @node_count and lists_demands(@demands, @demands_at)
 
 // A link may be repeated, and a link or a demand may have the same node at both ends.
 pub fn Network.new(node_count: Int, links: [Link], demands: [Demand] = []) -> Network
     fails Problem {
+  claim succeeds
+    == (0 <= node_count <= 1 << 32
+      and links_fit(node_count, links)
+      and demands_fit(node_count, demands))
+  claim if succeeds {
+    result.node_count == node_count and result.links == links and result.demands == demands
+  }
+
   if not 0 <= node_count <= max_nodes { fail :bad_node_count(node_count) }
   check_links(node_count, links)
   check_demands(node_count, demands)
@@ -49,6 +60,8 @@ internal fn check_node(node_count: Size, node: Int) fails Problem {
 }
 
 fn check_links(node_count: Size, links: [Link]) fails Problem {
+  claim succeeds == links_fit(node_count, links)
+
   for link in links {
     check_node(node_count, link.from)
     check_node(node_count, link.to)
@@ -56,8 +69,12 @@ fn check_links(node_count: Size, links: [Link]) fails Problem {
 }
 
 fn check_demands(node_count: Size, demands: [Demand]) fails Problem {
+  claim succeeds == demands_fit(node_count, demands)
+
   var total = 0
-  for demand in demands {
+  for at, demand in demands {
+    invariant total == demands[..at].sum(it => it.amount)
+
     check_node(node_count, demand.from)
     check_node(node_count, demand.to)
     if demand.amount < 0 { fail :negative_demand(demand.amount) }
@@ -66,8 +83,12 @@ fn check_demands(node_count: Size, demands: [Demand]) fails Problem {
 }
 
 fn index_links(node_count: Size, links: [Link]) -> List<List<Int>> {
+  claim result.size == node_count and lists_neighbors(links, result)
+
   var neighbors = List.filled(node_count, List<Int>())
-  for link in links {
+  for at, link in links {
+    invariant neighbors.size == node_count and lists_neighbors(links[..at], neighbors)
+
     neighbors[link.from].push(link.to)
     neighbors[link.to].push(link.from)
   }
@@ -76,11 +97,47 @@ fn index_links(node_count: Size, links: [Link]) -> List<List<Int>> {
 }
 
 fn index_demands(node_count: Size, demands: [Demand]) -> List<List<Demand>> {
+  claim result.size == node_count and lists_demands(demands, result)
+
   var demands_at = List.filled(node_count, List<Demand>())
-  for demand in demands {
+  for at, demand in demands {
+    invariant demands_at.size == node_count and lists_demands(demands[..at], demands_at)
+
     demands_at[demand.from].push(demand)
     if demand.to != demand.from { demands_at[demand.to].push(demand) }
   }
 
   demands_at
+}
+
+pub spec fn is_linked(links: [Link], a: Int, b: Int) -> Bool {
+  any link in links {
+    (link.from == a and link.to == b) or (link.from == b and link.to == a)
+  }
+}
+
+spec fn links_fit(node_count: Int, links: [Link]) -> Bool {
+  every link in links { 0 <= link.from < node_count and 0 <= link.to < node_count }
+}
+
+spec fn demands_fit(node_count: Int, demands: [Demand]) -> Bool {
+  (every it in demands {
+    0 <= it.from < node_count and 0 <= it.to < node_count and it.amount >= 0
+  }) and demands.sum(it => it.amount) <= Int.max_value()
+}
+
+spec fn lists_neighbors(links: [Link], neighbors: [List<Int>]) -> Bool {
+  links_fit(neighbors.size, links)
+    and (every link in links {
+      neighbors[link.from].has(link.to) and neighbors[link.to].has(link.from)
+    })
+    and every node, others in neighbors {
+      every other in others { is_linked(links, node, other) }
+    }
+}
+
+spec fn lists_demands(demands: [Demand], demands_at: [List<Demand>]) -> Bool {
+  every node, here in demands_at {
+    here == demands.filter(it => it.from == node or it.to == node)
+  }
 }
