@@ -1,0 +1,55 @@
+// What it means to count directly. The package's claims are written in these terms, which know
+// nothing of pieces or of replaying backward.
+
+import ./counting { count_nodes, count_pairs }
+import ./network { Link, Network, is_linked }
+import ./survivors { Point }
+
+// For each node, whether it's up once these nodes have failed.
+pub spec fn up_after(node_count: Int, failed: [Int], protected: [Int]) -> [Bool] {
+  range_list(0, node_count).map(node => protected.has(node) or not failed.has(node))
+}
+
+pub spec data Route { nodes: List<Int> }
+
+// Whether a route leads from a to b along links, and through nodes that are all up.
+pub spec fn leads(links: [Link], is_up: [Bool], route: Route, a: Int, b: Int) -> Bool {
+  route.nodes.first() == a
+    and route.nodes.last() == b
+    and (every node in route.nodes { is_up.get(node) == true })
+    and every i in 1..route.nodes.size { is_linked(links, route.nodes[i - 1], route.nodes[i]) }
+}
+
+pub spec fn is_connected(links: [Link], is_up: [Bool], a: Int, b: Int) -> Bool {
+  opaque
+  any route: Route { leads(links, is_up, route, a, b) }
+}
+
+// The nodes that a node can reach, including itself if it's up.
+pub spec fn reach(network: Network, is_up: [Bool], node: Int) -> Int {
+  count_nodes(network.node_count, other => is_connected(network.links, is_up, node, other))
+}
+
+pub spec fn is_largest_piece(network: Network, is_up: [Bool], size: Int) -> Bool {
+  (every node in 0..network.node_count { reach(network, is_up, node) <= size })
+    and (size == 0 or any node in 0..network.node_count { reach(network, is_up, node) == size })
+}
+
+pub spec fn connected_pairs(network: Network, is_up: [Bool]) -> Int {
+  count_pairs(network.node_count, (a, b) => is_connected(network.links, is_up, a, b))
+}
+
+pub spec fn served_demand(network: Network, is_up: [Bool]) -> Int {
+  network.demands.sum(it => if is_connected(network.links, is_up, it.from, it.to) {
+    it.amount
+  } else {
+    0
+  })
+}
+
+pub spec fn is_direct_count(network: Network, is_up: [Bool], point: Point) -> Bool {
+  opaque
+  is_largest_piece(network, is_up, point.largest)
+    and point.pairs == connected_pairs(network, is_up)
+    and point.served == served_demand(network, is_up)
+}
