@@ -5,11 +5,13 @@ pub module
 part src/replay, src/orders, src/summary, src/protection
 
 import random
-import ./src/failures { check_order, mark, spared }
+import ./src/direct_count { connected_pairs, flags, is_direct_count, up_after }
+import ./src/failures { are_nodes, check_order, is_order, mark, spared, step_back }
 import ./src/gains { add_gains }
 import ./src/network as networks
 import ./src/problem
-import ./src/survivors as surviving { Survivors }
+import ./src/proofs/routes { pairs_stay_connected }
+import ./src/survivors as surviving { Survivors, counts_are_direct }
 
 pub type Network = networks.Network
 pub type Link = networks.Link

@@ -81,3 +81,27 @@ pub proof fn pairs_across(
     }
   }
 }
+
+pub proof fn sums_add<T: Exact>(items: [T], both: fn(T) -> Int, f: fn(T) -> Int, g: fn(T) -> Int) {
+  require every item in items { both(item) == f(item) + g(item) }
+  claim items.sum(both) == items.sum(f) + items.sum(g)
+
+  if items.size > 0 { sums_add(items[..items.size - 1], both, f, g) }
+}
+
+pub proof fn filtered_sum_adds<T: Exact>(
+  items: [T],
+  changes: fn(T) -> Bool,
+  now: fn(T) -> Int,
+  was: fn(T) -> Int,
+  added: fn(T) -> Int,
+) {
+  require every item in items {
+    now(item) == was(item) + if changes(item) { added(item) } else { 0 }
+  }
+
+  claim items.sum(now) == items.sum(was) + items.filter(changes).sum(added)
+
+  filter_sum(items, changes, added)
+  sums_add(items, now, was, item => if changes(item) { added(item) } else { 0 })
+}

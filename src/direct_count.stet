@@ -5,9 +5,21 @@ import ./counting { count_nodes, count_pairs }
 import ./network { Link, Network, is_linked }
 import ./survivors { Point }
 
-// For each node, whether it's up once these nodes have failed.
-pub spec fn up_after(node_count: Int, failed: [Int], protected: [Int]) -> [Bool] {
-  range_list(0, node_count).map(node => protected.has(node) or not failed.has(node))
+// For each node of the network, whether it's one of these.
+pub spec fn flags(network: Network, nodes: [Int]) -> [Bool] {
+  claim result.size == network.node_count
+  claim every node, flag in result { flag == nodes.has(node) }
+
+  range_list(0, network.node_count).map(node => nodes.has(node))
+}
+
+// For each node, whether it's up once these nodes have had their turns to fail.
+pub spec fn up_after(failed: [Int], is_protected: [Bool]) -> [Bool] {
+  claim result.size == is_protected.size
+  claim every node, is_up in result { is_up == (is_protected[node] or not failed.has(node)) }
+
+  range_list(0, is_protected.size)
+    .map(node => is_protected.get(node) == true or not failed.has(node))
 }
 
 pub spec data Route { nodes: List<Int> }

@@ -1,5 +1,6 @@
 // Checks an order of failures, and works out which nodes it spares.
 
+import ./direct_count { up_after }
 import ./network { check_node }
 import ./problem { Problem }
 
@@ -72,4 +73,16 @@ pub spec fn is_order(node_count: Int, order: [Int]) -> Bool {
 // Whether there's a flag for each node of the network, which is set just for these nodes.
 pub spec fn marks(flags: [Bool], node_count: Int, nodes: [Int]) -> Bool {
   flags.size == node_count and every node in 0..node_count { flags[node] == nodes.has(node) }
+}
+
+// Undoing a step brings back its node, unless that's protected, and changes nothing else.
+pub proof fn step_back(order: [Int], is_protected: [Bool], step: Int) {
+  spec earlier = up_after(order[..step], is_protected)
+  spec later = up_after(order[..step + 1], is_protected)
+
+  require is_order(is_protected.size, order), 0 <= step < order.size
+
+  claim later[order[step]] == is_protected[order[step]]
+  claim earlier == later.with_item_at(order[step], true)
+  claim if is_protected[order[step]] { earlier == later }
 }

@@ -1,12 +1,14 @@
 // Works out what protecting each node would gain, for all of the nodes in one backward replay.
 
-import ./failures { spared }
+import ./failures { is_order, spared }
 import ./network { Network }
 import ./prospects { Prospects }
 import ./survivors { Survivors }
 
 // Adds to each node's total the pairs that protecting it as well would add over the order's steps.
 pub fn add_gains(network: Network, order: [Int], is_protected: [Bool], edit totals: List<i128>) {
+  proved require is_order(network.node_count, order), is_protected.size == network.node_count
+
   survivors = Survivors.of(network, spared(order, is_protected))
   var is_up = copy survivors.is_up, prospects = Prospects(survivors.into_pieces())
   for node in 0..network.node_count {

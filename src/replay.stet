@@ -8,17 +8,88 @@ pub type Curve { pub readonly points: List<Point> } where points.size > 0
 // Fails the order's nodes, one in each step. An order may leave nodes out, but can't repeat one. A
 // protected node never fails, and its step passes with no change.
 pub fn replay(network: Network, order: [Int], protected: [Int] = []) -> Curve fails Problem {
+  claim succeeds
+    == (is_order(network.node_count, order) and are_nodes(network.node_count, protected))
+  claim if succeeds {
+    is_counted_directly(network, order, flags(network, protected), result.points)
+  }
+
+  // Connected pairs never increase as more nodes fail.
+  claim if succeeds { pairs_never_increase(result.points) }
+
   check_order(network.node_count, order)
-  trace_curve(network, order, mark(network.node_count, protected))
+  is_protected = mark(network.node_count, protected)
+  prove is_protected == flags(network, protected)
+  trace_curve(network, order, is_protected)
 }
 
 fn trace_curve(network: Network, order: [Int], is_protected: [Bool]) -> Curve {
+  proved require is_order(network.node_count, order), is_protected.size == network.node_count
+  claim is_counted_directly(network, order, is_protected, result.points)
+  claim pairs_never_increase(result.points) by {
+    direct_counts_decline(network, order, is_protected, result.points)
+  }
+
   var survivors = Survivors.of(network, spared(order, is_protected))
+  proof counts_are_direct(network, survivors)
+  prove survivors.is_up == up_after(order, is_protected)
   var points = List.filled(order.size + 1, survivors.point())
   for step, node in reverse order {
+    invariant survivors.is_exact(network)
+      and survivors.is_up == up_after(order[..step], is_protected)
+    invariant points.size == order.size + 1
+    invariant every later in step..=order.size {
+      is_direct_count(network, up_after(order[..later], is_protected), points[later])
+    }
+
+    proof step_back(order, is_protected, step)
     if not is_protected[node] { survivors.restore(network, node) }
+    proof counts_are_direct(network, survivors)
     points[step] = survivors.point()
   }
 
   Curve { points }
+}
+
+// Whether there's a point for the start and for each step, which equals a direct count after the
+// failures up to then.
+spec fn is_counted_directly(
+  network: Network,
+  order: [Int],
+  is_protected: [Bool],
+  points: [Point],
+) -> Bool {
+  points.size == order.size + 1 and every step, point in points {
+    is_direct_count(network, up_after(order[..step], is_protected), point)
+  }
+}
+
+spec fn pairs_never_increase(points: [Point]) -> Bool {
+  every later in 0..points.size {
+    every earlier in 0..later { points[later].pairs <= points[earlier].pairs }
+  }
+}
+
+proof fn direct_counts_decline(
+  network: Network,
+  order: [Int],
+  is_protected: [Bool],
+  points: [Point],
+) {
+  require is_counted_directly(network, order, is_protected, points)
+  claim pairs_never_increase(points)
+
+  prove every step, point in points {
+    point.pairs == connected_pairs(network, up_after(order[..step], is_protected))
+  }
+
+  prove every later in 0..points.size {
+    every earlier in 0..later { points[later].pairs <= points[earlier].pairs }
+  } by {
+    pairs_stay_connected(
+      network,
+      up_after(order[..later], is_protected),
+      up_after(order[..earlier], is_protected),
+    )
+  }
 }

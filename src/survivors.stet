@@ -1,7 +1,16 @@
 // The nodes that are up, with running counts of what they connect.
 
-import ./network { Network }
-import ./pieces { Pieces }
+part proofs/survivors
+
+import ./counting { filtered_sum_adds, same_nodes, sums_add }
+import ./direct_count { is_connected, is_direct_count, is_largest_piece, reach }
+import ./failures { is_order, marks }
+import ./network { Demand, Network, is_linked }
+import ./pieces { Pieces, are_apart, is_merged, sizes_after_merge, piece_size }
+import ./proofs/routes {
+  are_exact, hold_links, hold_together, only_merges, merge_holds_together, pieces_count_pairs,
+  pieces_decide, return_holds_together,
+}
 
 // The state of a network after some failures.
 pub data Point {
@@ -23,6 +32,9 @@ pub type Survivors {
 
 // These nodes are up, and the rest are down.
 pub fn Survivors.of(network: Network, nodes: [Int]) -> Survivors {
+  proved require is_order(network.node_count, nodes)
+  claim result.is_exact(network) and marks(result.is_up, network.node_count, nodes)
+
   var survivors = Survivors {
     is_up: List.filled(network.node_count, false),
     pieces: Pieces(network.node_count),
@@ -30,7 +42,13 @@ pub fn Survivors.of(network: Network, nodes: [Int]) -> Survivors {
     served: 0,
   }
 
-  for node in nodes { survivors.restore(network, node) }
+  for at, node in nodes {
+    invariant survivors.is_exact(network)
+      and marks(survivors.is_up, network.node_count, nodes[..at])
+
+    survivors.restore(network, node)
+  }
+
   survivors
 }
 
@@ -42,25 +60,56 @@ pub fn Survivors.into_pieces(take self) -> Pieces { @pieces }
 
 // Brings back a node that's down, with its links to the nodes that are up.
 pub fn Survivors.restore(edit self, network: Network, node: Int) {
+  proved require @is_exact(network), @is_up.get(node) == false
+  claim @is_exact(network) and @is_up == (old @is_up).with_item_at(node, true)
+
+  spec was_up = @is_up
   @is_up[node] = true
+  proof return_holds_together(network.links, was_up, @is_up, @pieces.piece_of, node)
+  proof demand_after_return(network, was_up, @is_up, @pieces.piece_of, node)
+  proof largest_after_return(network, was_up, @is_up, @pieces, node, @largest)
   @largest = max(@largest, 1)
   @served += network.demands_at[node].sum(it => if it.from == it.to { it.amount } else { 0 })
-  for neighbor in network.neighbors[node] {
+  for at, neighbor in network.neighbors[node] {
+    invariant @counts_pieces(network) and @is_up == was_up.with_item_at(node, true)
+    invariant hold_links(network.links, was_up, @pieces.piece_of)
+    invariant every other in network.neighbors[node][..at] {
+      if @is_up.get(other) == true { @pieces.piece_of.get(other) == @pieces.piece_of.get(node) }
+    }
+
     if @is_up[neighbor] { @connect(network, node, neighbor) }
   }
 }
 
 fn Survivors.connect(edit self, network: Network, a: Int, b: Int) {
+  proved require @counts_pieces(network), is_linked(network.links, a, b)
+  proved require @is_up.get(a) == true, @is_up.get(b) == true
+  claim @counts_pieces(network) and @is_up == old @is_up
+  claim @pieces.piece_of[a] == @pieces.piece_of[b]
+    and only_merges(old @pieces.piece_of, @pieces.piece_of)
+
   (small, large) = @pieces.separating(a, b) else return
+  spec was = @pieces
   @served += demand_between(network, @pieces, small, large)
   @pieces.merge(small, large)
+  proof merge_holds_together(network.links, @is_up, was.piece_of, @pieces.piece_of, a, b)
+  proof demand_after_merge(network, @is_up, was, @pieces.piece_of, small, large)
+  proof largest_after_merge(@is_up, was, @pieces, small, large, @largest)
   @largest = max(@largest, @pieces.size_of(large))
 }
 
 // Only looks at the small piece's members, so it costs about as much as merging the two.
 fn demand_between(network: Network, pieces: Pieces, small: Int, large: Int) -> Int {
+  proved require pieces.piece_of.size == network.node_count,
+    0 <= small < network.node_count,
+    small != large
+  claim result == demand_into(network, pieces.members[small], pieces.piece_of, large)
+
   var total = 0
-  for node in pieces.members[small] {
+  for at, node in pieces.members[small] {
+    invariant total == demand_into(network, pieces.members[small][..at], pieces.piece_of, large)
+
+    proof demand_from_one_more(network, pieces.members[small][..at], node, pieces.piece_of, large)
     for demand in network.demands_at[node] {
       far_end = if demand.from == node { demand.to } else { demand.from }
       if pieces.piece_of[far_end] == large { total += demand.amount }
@@ -68,4 +117,9 @@ fn demand_between(network: Network, pieces: Pieces, small: Int, large: Int) -> I
   }
 
   total
+}
+
+// Whether the pieces are just the network's connected pieces, and the counts are theirs.
+pub spec fn Survivors.is_exact(self, network: Network) -> Bool {
+  @counts_pieces(network) and hold_links(network.links, @is_up, @pieces.piece_of)
 }

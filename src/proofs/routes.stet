@@ -29,6 +29,15 @@ pub spec fn are_exact(links: [Link], is_up: [Bool], piece_of: [Int]) -> Bool {
   hold_together(links, is_up, piece_of) and hold_links(links, is_up, piece_of)
 }
 
+// Whether nodes that shared a piece still do.
+pub spec fn only_merges(was: [Int], now: [Int]) -> Bool {
+  was.size == now.size and every a in 0..was.size {
+    every b in 0..was.size {
+      if was[a] == was[b] { now[a] == now[b] }
+    }
+  }
+}
+
 // Whether every node that was up still is.
 pub spec fn is_no_worse(was_up: [Bool], is_up: [Bool]) -> Bool {
   was_up.size == is_up.size and every node, was in was_up {

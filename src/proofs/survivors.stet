@@ -1,0 +1,207 @@
+// Why the running counts stay equal to a direct count.
+
+part of survivors
+
+// Whether the counts are those of the pieces, even if some links have yet to merge them.
+pub spec fn Survivors.counts_pieces(self, network: Network) -> Bool {
+  @is_up.size == network.node_count
+    and hold_together(network.links, @is_up, @pieces.piece_of)
+    and is_largest(@is_up, @pieces, @largest)
+    and @served == demand_within(network, @is_up, @pieces.piece_of)
+}
+
+spec fn is_largest(is_up: [Bool], pieces: Pieces, size: Int) -> Bool {
+  is_up.size == pieces.piece_of.size
+    and (every node, piece in pieces.piece_of {
+      if is_up[node] { piece_size(pieces.piece_of, piece) <= size }
+    })
+    and (size == 0 or any node, piece in pieces.piece_of {
+      is_up[node] and piece_size(pieces.piece_of, piece) == size
+    })
+}
+
+spec fn amount_within(demand: Demand, is_up: [Bool], piece_of: [Int]) -> Int {
+  is_served =
+    is_up.get(demand.from) == true and piece_of.get(demand.from) == piece_of.get(demand.to)
+  if is_served { demand.amount } else { 0 }
+}
+
+spec fn demand_within(network: Network, is_up: [Bool], piece_of: [Int]) -> Int {
+  network.demands.sum(it => amount_within(it, is_up, piece_of))
+}
+
+// A demand's amount, if one end is among these nodes and the other is in the piece.
+spec fn amount_into(demand: Demand, nodes: [Int], piece_of: [Int], piece: Int) -> Int {
+  goes_in = nodes.has(demand.from) and piece_of.get(demand.to) == piece
+  comes_out = nodes.has(demand.to) and piece_of.get(demand.from) == piece
+  if goes_in or comes_out { demand.amount } else { 0 }
+}
+
+spec fn demand_into(network: Network, nodes: [Int], piece_of: [Int], piece: Int) -> Int {
+  network.demands.sum(it => amount_into(it, nodes, piece_of, piece))
+}
+
+// If a total only changes for the demands at one node, the node's own list has all of the change.
+proof fn demands_add_at(
+  network: Network,
+  node: Int,
+  now: fn(Demand) -> Int,
+  was: fn(Demand) -> Int,
+  added: fn(Demand) -> Int,
+) {
+  require 0 <= node < network.node_count
+  require every it in network.demands {
+    now(it) == was(it) + if it.from == node or it.to == node { added(it) } else { 0 }
+  }
+
+  claim network.demands.sum(now) == network.demands.sum(was) + network.demands_at[node].sum(added)
+
+  here = network.demands_at[node]
+  prove identical(here, network.demands.filter(it => it.from == node or it.to == node))
+  filtered_sum_adds(network.demands, it => it.from == node or it.to == node, now, was, added)
+}
+
+proof fn demand_after_return(
+  network: Network,
+  was_up: [Bool],
+  is_up: [Bool],
+  piece_of: [Int],
+  node: Int,
+) {
+  require was_up.size == network.node_count, hold_together(network.links, was_up, piece_of)
+  require was_up.get(node) == false, is_up == was_up.with_item_at(node, true)
+  claim demand_within(network, is_up, piece_of)
+    == demand_within(network, was_up, piece_of)
+      + network.demands_at[node].sum(it => if it.from == it.to { it.amount } else { 0 })
+
+  demands_add_at(
+    network,
+    node,
+    it => amount_within(it, is_up, piece_of),
+    it => amount_within(it, was_up, piece_of),
+    it => if it.from == it.to { it.amount } else { 0 },
+  )
+}
+
+proof fn demand_from_one_more(
+  network: Network,
+  nodes: [Int],
+  node: Int,
+  piece_of: [Int],
+  piece: Int,
+) {
+  require 0 <= node < network.node_count, not nodes.has(node)
+  require every other in nodes + [node] { piece_of.get(other) != piece }
+  claim demand_into(network, nodes + [node], piece_of, piece)
+    == demand_into(network, nodes, piece_of, piece)
+      + network.demands_at[node].sum(it => amount_from(it, node, piece_of, piece))
+
+  demands_add_at(
+    network,
+    node,
+    it => amount_into(it, nodes + [node], piece_of, piece),
+    it => amount_into(it, nodes, piece_of, piece),
+    it => amount_from(it, node, piece_of, piece),
+  )
+}
+
+// The amount of a demand at this node, if its other end is in the piece.
+spec fn amount_from(demand: Demand, node: Int, piece_of: [Int], piece: Int) -> Int {
+  far_end = if demand.from == node { demand.to } else { demand.from }
+  if piece_of.get(far_end) == piece { demand.amount } else { 0 }
+}
+
+proof fn demand_after_merge(
+  network: Network,
+  is_up: [Bool],
+  was: Pieces,
+  now: [Int],
+  small: Int,
+  large: Int,
+) {
+  require is_up.size == network.node_count, hold_together(network.links, is_up, was.piece_of)
+  require are_apart(was.piece_of, small, large),
+    is_up[small],
+    is_up[large],
+    is_merged(was.piece_of, now, small, large)
+  claim demand_within(network, is_up, now)
+    == demand_within(network, is_up, was.piece_of)
+      + demand_into(network, was.members[small], was.piece_of, large)
+
+  moved = was.members[small]
+  sums_add(
+    network.demands,
+    it => amount_within(it, is_up, now),
+    it => amount_within(it, is_up, was.piece_of),
+    it => amount_into(it, moved, was.piece_of, large),
+  )
+}
+
+proof fn largest_after_return(
+  network: Network,
+  was_up: [Bool],
+  is_up: [Bool],
+  pieces: Pieces,
+  node: Int,
+  size: Int,
+) {
+  spec piece_of = pieces.piece_of
+
+  require hold_together(network.links, was_up, piece_of), is_largest(was_up, pieces, size)
+  require was_up.get(node) == false, is_up == was_up.with_item_at(node, true)
+
+  claim is_largest(is_up, pieces, max(size, 1))
+
+  count_differs_at(
+    range_list(0, piece_of.size),
+    node,
+    x => piece_of.get(x) == piece_of[node],
+    _ => false,
+  )
+  prove piece_size(piece_of, piece_of[node]) == 1
+}
+
+proof fn largest_after_merge(
+  is_up: [Bool],
+  was: Pieces,
+  now: Pieces,
+  small: Int,
+  large: Int,
+  size: Int,
+) {
+  require is_largest(is_up, was, size), are_apart(was.piece_of, small, large), is_up[large]
+  require is_merged(was.piece_of, now.piece_of, small, large)
+  claim is_largest(is_up, now, max(size, piece_size(now.piece_of, large)))
+
+  sizes_after_merge(was.piece_of, now.piece_of, small, large)
+  prove now.piece_of[large] == large
+}
+
+pub proof fn counts_are_direct(network: Network, survivors: Survivors) {
+  spec (links, is_up, piece_of) = (network.links, survivors.is_up, survivors.pieces.piece_of)
+
+  require survivors.is_exact(network)
+
+  claim is_direct_count(network, is_up, survivors.point())
+
+  pieces_decide(links, is_up, piece_of)
+  pieces_count_pairs(network, is_up, piece_of)
+  sum_same(
+    network.demands,
+    it => if is_connected(links, is_up, it.from, it.to) { it.amount } else { 0 },
+    it => amount_within(it, is_up, piece_of),
+  )
+  prove every node, piece in piece_of {
+    reach(network, is_up, node) == if is_up[node] { piece_size(piece_of, piece) } else { 0 }
+  } by {
+    if is_up[node] {
+      same_nodes(
+        is_up.size,
+        x => is_connected(links, is_up, node, x),
+        x => piece_of.get(x) == piece,
+      )
+    }
+  }
+
+  prove is_largest_piece(network, is_up, survivors.largest)
+}
