@@ -8,8 +8,11 @@
 // Growth adds up that last size over time. So a node is only visited when a piece that it watches
 // changes, and not each time that the giant piece beside it gains a member.
 
+part proofs/prospects
+
+import ./counting { count_nodes, count_pairs, no_pairs, nodes_add, pairs_across, same_pairs }
 import ./growth { Growth }
-import ./pieces { Pieces }
+import ./pieces { Pieces, are_apart, is_merged, piece_size }
 
 type Prospect {
   // A node in the largest piece that it touches.
@@ -28,9 +31,22 @@ pub type Prospects {
   // By piece. A node that has come back stays here until the piece's next merge.
   watchers: List<Set<Int>>,
 }
+  claim @prospects.size == @growth.pieces.piece_of.size and @watchers.size == @prospects.size
+  claim every prospect in @prospects { 0 <= prospect.anchor < @prospects.size }
 
 // Each node starts out touching only the piece that it's in.
 pub fn Prospects.new(take pieces: Pieces) -> Prospects {
+  claim result.piece_of() == pieces.piece_of
+  claim every v in 0..result.size() { result.tracks(v) and result.exact_gain(v) == 0 } by {
+    nothing_watched(result, v)
+  }
+
+  claim every v in 0..result.size() {
+    every x in 0..result.size() {
+      result.touches(v, x) == (pieces.piece_of[x] == pieces.piece_of[v])
+    }
+  }
+
   node_count = pieces.piece_of.size
   Prospects {
     growth: Growth(pieces),
@@ -40,22 +56,52 @@ pub fn Prospects.new(take pieces: Pieces) -> Prospects {
 }
 
 // Returns the pairs that a node would have connected in each step so far, added up.
-pub fn Prospects.gain(self, node: Int) -> i128 { @prospects[node].gain(@growth) }
+pub fn Prospects.gain(self, node: Int) -> i128 {
+  claim result == @exact_gain(node)
+
+  @prospects[node].gain(@growth)
+}
 
 fn Prospect.gain(self, growth: Growth) -> i128 {
+  claim result == @exact_gain(growth)
+
   i128(@watched_pairs) * growth.time + growth.area(@anchor) * @watched_nodes + @correction
 }
 
 // Changes what a node would connect from now on, and leaves its gain so far as it is.
 fn Prospect.revise(edit self, growth: Growth, anchor: Int, watched_nodes: Int, watched_pairs: Int) {
+  claim @anchor == anchor and @watched_nodes == watched_nodes and @watched_pairs == watched_pairs
+  claim @exact_gain(growth) == (old self).exact_gain(growth)
+
   revised = Prospect { anchor, watched_nodes, watched_pairs }
   self = Prospect { ..revised, correction: @gain(growth) - revised.gain(growth) }
 }
 
-pub fn Prospects.pass_step(edit self) { @growth.pass_step() }
+pub fn Prospects.pass_step(edit self) {
+  claim @piece_of() == old @piece_of()
+  claim every v in 0..@size() {
+    every x in 0..@size() { @touches(v, x) == (old self).touches(v, x) }
+  }
+
+  claim every v in 0..@size() { @has_gained(old self, v) }
+
+  spec was = self
+  @growth.pass_step()
+  prove every v in 0..@size() { @has_gained(was, v) } by { gain_after_step(was, self, v) }
+}
 
 // Notes that a node touches the piece that its neighbor is in.
 pub fn Prospects.touch(edit self, node: Int, neighbor: Int) {
+  claim identical(@growth, old @growth)
+  claim every v in 0..@size() { @carries_on(old self, v) }
+  claim every v in 0..@size() {
+    every x in 0..@size() {
+      @touches(v, x)
+        == ((old self).touches(v, x) or (v == node and @piece_of()[x] == @piece_of()[neighbor]))
+    }
+  }
+
+  spec was = self
   pieces = @growth.pieces
   edit prospect = @prospects[node]
   (small, large) = pieces.separating(neighbor, prospect.anchor) else return
@@ -65,25 +111,95 @@ pub fn Prospects.touch(edit self, node: Int, neighbor: Int) {
   size = pieces.size_of(small)
   pairs = prospect.watched_pairs + prospect.watched_nodes * size
   prospect.revise(@growth, large, prospect.watched_nodes + size, pairs)
+  prove every v in 0..@size() { @carries_on(was, v) } by {
+    if v == node { watches_one_more(was, self, v, small) } else { is_left_alone(was, self, v) }
+  }
 }
 
 // Merges two pieces. From then on, only the nodes that are down have their gains kept.
 pub fn Prospects.merge(edit self, small: Int, large: Int, is_up: [Bool]) {
+  proved require are_apart(@piece_of(), small, large), is_up.size == @size()
+  claim is_merged(old @piece_of(), @piece_of(), small, large)
+  claim every v in 0..@size() { is_up[v] or @carries_on(old self, v) }
+  claim every v in 0..@size() {
+    every x in 0..@size() {
+      is_up[v]
+        or @touches(v, x)
+          == if @piece_of()[x] == large {
+            (old self).touches(v, small) or (old self).touches(v, large)
+          } else {
+            (old self).touches(v, x)
+          }
+    }
+  }
+
   var released = List<Int>()
   @release_watchers(small, is_up, edit released)
   @release_watchers(large, is_up, edit released)
+  spec unwatched = self
   @growth.merge(small, large)
-  for node in released { @touch(node, large) }
+  spec merged = self
+  prove every v in 0..@size() { is_up[v] or @carries_on(unwatched, v) } by {
+    merge_is_unwatched(unwatched, self, v, small, large)
+  }
+
+  for at, node in released {
+    invariant identical(@growth, merged.growth)
+    invariant every v in 0..@size() { @carries_on(merged, v) }
+    invariant every v in 0..@size() {
+      every x in 0..@size() {
+        @touches(v, x)
+          == (merged.touches(v, x) or (released[..at].has(v) and @piece_of()[x] == large))
+      }
+    }
+
+    @touch(node, large)
+  }
 }
 
 // Has the nodes that watch a piece forget it, and lists those that are down.
 fn Prospects.release_watchers(edit self, piece: Int, is_up: [Bool], edit released: List<Int>) {
+  proved require 0 <= piece < @size(), is_up.size == @size()
+  claim identical(@growth, old @growth)
+  claim every other in 0..@size() {
+    other == piece or identical(@watchers[other], (old @watchers)[other])
+  }
+
+  claim every v in 0..@size() {
+    not @watchers[piece].has(v) and @prospects[v].anchor == (old @prospects)[v].anchor
+  }
+
+  claim every v in 0..@size() { is_up[v] or @carries_on(old self, v) }
+  claim every v in 0..@size() {
+    is_up[v] or released.has(v) == ((old released).has(v) or (old @watchers)[piece].has(v))
+  }
+
+  spec (was, listed) = (self, released)
   size = @growth.pieces.size_of(piece)
-  for node in replace(edit @watchers[piece], Set()) {
+  watchers = replace(edit @watchers[piece], Set())
+  for node in watchers {
+    invariant @prospects.size == was.size()
+    invariant every v, prospect in @prospects { prospect.anchor == was.prospects[v].anchor }
+    invariant every v, prospect in @prospects {
+      if watchers.has(v) and not _rest.has(v) and not is_up[v] {
+        released.has(v) and prospect.lacks_piece(was.prospects[v], size, @growth)
+      } else {
+        released.has(v) == listed.has(v) and identical(prospect, was.prospects[v])
+      }
+    }
+
     if is_up[node] { continue }
     edit prospect = @prospects[node]
     nodes = prospect.watched_nodes - size
     prospect.revise(@growth, prospect.anchor, nodes, prospect.watched_pairs - nodes * size)
     released.push(node)
+  }
+
+  prove every v in 0..@size() { is_up[v] or @carries_on(was, v) } by {
+    if watchers.has(v) {
+      watches_one_fewer(was, self, v, piece)
+    } else {
+      is_left_alone(was, self, v)
+    }
   }
 }

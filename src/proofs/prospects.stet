@@ -1,0 +1,210 @@
+// What a prospect stands for, and why each change keeps that true.
+
+part of prospects
+
+pub spec fn Prospects.piece_of(self) -> [Int] { @growth.pieces.piece_of }
+pub spec fn Prospects.size(self) -> Int { @piece_of().size }
+
+// A gain, with no limit on its size.
+pub spec fn Prospects.exact_gain(self, v: Int) -> Int {
+  if @prospects.get(v) is some(prospect) { prospect.exact_gain(@growth) } else { 0 }
+}
+
+spec fn Prospect.exact_gain(self, growth: Growth) -> Int {
+  opaque
+  @watched_pairs * growth.time + growth.exact_area(@anchor) * @watched_nodes + @correction
+}
+
+// Whether node v watches the piece that node x is in.
+spec fn Prospects.watches(self, v: Int, x: Int) -> Bool {
+  0 <= x < @size() and @watchers[@piece_of()[x]].has(v)
+}
+
+// Whether node v watches the piece that node x is in, or has its anchor there.
+pub spec fn Prospects.touches(self, v: Int, x: Int) -> Bool {
+  0 <= v < @size()
+    and 0 <= x < @size()
+    and (@watches(v, x) or @piece_of()[x] == @piece_of()[@prospects[v].anchor])
+}
+
+spec fn Prospects.watched(self, v: Int) -> [Bool] {
+  opaque
+
+  claim result.size == @size()
+  claim every x, flag in result { flag == @watches(v, x) }
+
+  range_list(0, @size()).map(x => @watches(v, x))
+}
+
+pub spec fn Prospects.touched(self, v: Int) -> [Bool] {
+  opaque
+
+  claim result.size == @size()
+  claim every x, flag in result { flag == @touches(v, x) }
+
+  range_list(0, @size()).map(x => @touches(v, x))
+}
+
+spec fn group_size(group: [Bool]) -> Int { count_nodes(group.size, x => group.get(x) == true) }
+
+// The pairs of a group's nodes that are in different pieces.
+pub spec fn pairs_apart(piece_of: [Int], group: [Bool]) -> Int {
+  count_pairs(piece_of.size, (a, b) => is_apart(piece_of, group, a, b))
+}
+
+pub spec fn is_apart(piece_of: [Int], group: [Bool], a: Int, b: Int) -> Bool {
+  group.get(a) == true and group.get(b) == true and piece_of.get(a) != piece_of.get(b)
+}
+
+// Whether a node's prospect has the true counts for the pieces that it watches.
+pub spec fn Prospects.tracks(self, v: Int) -> Bool {
+  opaque
+  @prospects.get(v) is some(prospect)
+    and not @watches(v, prospect.anchor)
+    and prospect.watched_nodes == group_size(@watched(v))
+    and prospect.watched_pairs == pairs_apart(@piece_of(), @watched(v))
+}
+
+// Whether a node that was tracked still is, with the same gain.
+pub spec fn Prospects.carries_on(self, was: Prospects, v: Int) -> Bool {
+  if was.tracks(v) { @tracks(v) and @exact_gain(v) == was.exact_gain(v) } else { true }
+}
+
+// Whether a node that was tracked still is, and has gained the pairs across the pieces it touches.
+pub spec fn Prospects.has_gained(self, was: Prospects, v: Int) -> Bool {
+  gain = was.exact_gain(v) + pairs_apart(was.piece_of(), was.touched(v))
+  if was.tracks(v) { @tracks(v) and @exact_gain(v) == gain } else { true }
+}
+
+// Whether this has the other's gain so far, and its counts but for one piece of this size.
+spec fn Prospect.lacks_piece(self, other: Prospect, size: Int, growth: Growth) -> Bool {
+  @watched_nodes == other.watched_nodes - size
+    and @watched_pairs == other.watched_pairs - @watched_nodes * size
+    and @exact_gain(growth) == other.exact_gain(growth)
+}
+
+// Adding a whole piece to a group pairs each of its nodes with each of those that were there.
+proof fn group_gains_piece(piece_of: [Int], was: [Bool], now: [Bool], piece: Int) {
+  require was.size == piece_of.size, now.size == piece_of.size
+  require every x, its in piece_of {
+    if its == piece { now[x] and not was[x] } else { now[x] == was[x] }
+  }
+
+  claim group_size(now) == group_size(was) + piece_size(piece_of, piece)
+  claim pairs_apart(piece_of, now)
+    == pairs_apart(piece_of, was) + group_size(was) * piece_size(piece_of, piece)
+
+  nodes_add(
+    piece_of.size,
+    x => now.get(x) == true,
+    x => was.get(x) == true,
+    x => piece_of.get(x) == piece,
+  )
+  pairs_across(
+    piece_of.size,
+    (a, b) => is_apart(piece_of, was, a, b),
+    (a, b) => is_apart(piece_of, now, a, b),
+    x => was.get(x) == true,
+    x => piece_of.get(x) == piece,
+  )
+}
+
+proof fn nothing_watched(all: Prospects, v: Int) {
+  require 0 <= v < all.size(), every watchers in all.watchers { not watchers.has(v) }
+  require all.prospects[v].watched_nodes == 0, all.prospects[v].watched_pairs == 0
+  claim all.tracks(v)
+
+  (piece_of, watched) = (all.piece_of(), all.watched(v))
+  no_pairs(piece_of.size, (a, b) => is_apart(piece_of, watched, a, b))
+  prove group_size(watched) == 0
+}
+
+proof fn is_left_alone(was: Prospects, now: Prospects, v: Int) {
+  require identical(now.growth, was.growth), 0 <= v < was.size()
+  require identical(now.prospects[v], was.prospects[v])
+  require every piece in 0..was.size() { now.watchers[piece].has(v) == was.watchers[piece].has(v) }
+  claim now.carries_on(was, v)
+
+  prove now.watched(v) == was.watched(v)
+}
+
+proof fn watches_one_more(was: Prospects, now: Prospects, v: Int, piece: Int) {
+  require identical(now.growth, was.growth), 0 <= v < was.size(), 0 <= piece < was.size()
+  require every other in 0..was.size() {
+    now.watchers[other].has(v) == (other == piece or was.watchers[other].has(v))
+  }
+
+  require if was.tracks(v) {
+    not was.watchers[piece].has(v) and not now.watches(v, now.prospects[v].anchor)
+  }
+
+  require was.prospects[v].lacks_piece(
+    now.prospects[v],
+    piece_size(was.piece_of(), piece),
+    was.growth,
+  )
+  claim now.carries_on(was, v)
+
+  if was.tracks(v) {
+    group_gains_piece(was.piece_of(), was.watched(v), now.watched(v), piece)
+  }
+}
+
+proof fn watches_one_fewer(was: Prospects, now: Prospects, v: Int, piece: Int) {
+  require identical(now.growth, was.growth), 0 <= v < was.size(), 0 <= piece < was.size()
+  require was.watchers[piece].has(v), now.prospects[v].anchor == was.prospects[v].anchor
+  require every other in 0..was.size() {
+    now.watchers[other].has(v) == (other != piece and was.watchers[other].has(v))
+  }
+
+  require now.prospects[v].lacks_piece(
+    was.prospects[v],
+    piece_size(was.piece_of(), piece),
+    was.growth,
+  )
+  claim now.carries_on(was, v)
+
+  group_gains_piece(was.piece_of(), now.watched(v), was.watched(v), piece)
+}
+
+// A merge changes nothing for a node that watches neither piece, even if its anchor is in one.
+proof fn merge_is_unwatched(was: Prospects, now: Prospects, v: Int, small: Int, large: Int) {
+  require are_apart(was.piece_of(), small, large),
+    is_merged(was.piece_of(), now.piece_of(), small, large)
+  require identical(now.prospects, was.prospects), identical(now.watchers, was.watchers)
+  require now.growth.time == was.growth.time
+  require every x in 0..was.size() { now.growth.exact_area(x) == was.growth.exact_area(x) }
+  require 0 <= v < was.size(), not was.watchers[small].has(v), not was.watchers[large].has(v)
+  claim now.carries_on(was, v)
+
+  (earlier, later, watched) = (was.piece_of(), now.piece_of(), was.watched(v))
+  prove now.watched(v) == watched
+  same_pairs(
+    earlier.size,
+    (a, b) => is_apart(earlier, watched, a, b),
+    (a, b) => is_apart(later, watched, a, b),
+  )
+}
+
+proof fn gain_after_step(was: Prospects, now: Prospects, v: Int) {
+  require identical(now.prospects, was.prospects), identical(now.watchers, was.watchers)
+  require now.piece_of() == was.piece_of(),
+    now.growth.time == was.growth.time + 1,
+    0 <= v < was.size()
+  require every x, piece in was.piece_of() {
+    now.growth.exact_area(x) == was.growth.exact_area(x) + piece_size(was.piece_of(), piece)
+  }
+
+  claim now.has_gained(was, v)
+
+  prove now.watched(v) == was.watched(v)
+
+  if was.tracks(v) {
+    group_gains_piece(
+      was.piece_of(),
+      was.watched(v),
+      was.touched(v),
+      was.piece_of()[was.prospects[v].anchor],
+    )
+  }
+}
