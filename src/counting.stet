@@ -44,6 +44,26 @@ pub proof fn same_pairs(n: Int, f: fn(Int, Int) -> Bool, g: fn(Int, Int) -> Bool
   fewer_pairs(n, g, f)
 }
 
+// The pairs in two relations that don't overlap.
+pub proof fn pairs_add(
+  n: Int,
+  both: fn(Int, Int) -> Bool,
+  f: fn(Int, Int) -> Bool,
+  g: fn(Int, Int) -> Bool,
+) {
+  require every b in 0..n {
+    every a in 0..b { Int(both(a, b)) == Int(f(a, b)) + Int(g(a, b)) }
+  }
+
+  claim count_pairs(n, both) == count_pairs(n, f) + count_pairs(n, g)
+
+  if n > 0 {
+    b = n - 1
+    pairs_add(b, both, f, g)
+    nodes_add(b, a => both(a, b), a => f(a, b), a => g(a, b))
+  }
+}
+
 pub proof fn no_pairs(n: Int, related: fn(Int, Int) -> Bool) {
   require every b in 0..n {
     every a in 0..b { not related(a, b) }

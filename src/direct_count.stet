@@ -65,3 +65,17 @@ pub spec fn is_direct_count(network: Network, is_up: [Bool], point: Point) -> Bo
     and point.pairs == connected_pairs(network, is_up)
     and point.served == served_demand(network, is_up)
 }
+
+// The connected pairs at one point of an order, and at every later one, added up.
+pub spec fn pairs_from(network: Network, order: [Int], is_protected: [Bool], step: Int) -> Int {
+  decreases order.size + 1 - step
+
+  if not 0 <= step <= order.size { return 0 }
+  connected_pairs(network, up_after(order[..step], is_protected))
+    + pairs_from(network, order, is_protected, step + 1)
+}
+
+// The connected pairs at every point of every order, added up.
+pub spec fn pairs_over(network: Network, orders: [List<Int>], is_protected: [Bool]) -> Int {
+  orders.sum(order => pairs_from(network, order, is_protected, 0))
+}

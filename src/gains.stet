@@ -1,43 +1,212 @@
 // Works out what protecting each node would gain, for all of the nodes in one backward replay.
 
-import ./failures { is_order, spared }
-import ./network { Network }
-import ./prospects { Prospects }
+part proofs/gains
+
+import ./counting { pairs_add }
+import ./direct_count { connected_pairs, is_connected, pairs_from, up_after }
+import ./failures { is_order, spared, step_back }
+import ./network { Link, Network, is_linked }
+import ./pieces { is_merged, pairs_within }
+import ./proofs/routes {
+  are_exact, hold_links, hold_together, link_connects, merge_holds_together, node_connects,
+  only_merges, pieces_count_pairs, return_holds_together, routes_chain,
+}
+import ./prospects { Prospects, is_apart, pairs_apart }
 import ./survivors { Survivors }
 
 // Adds to each node's total the pairs that protecting it as well would add over the order's steps.
 pub fn add_gains(network: Network, order: [Int], is_protected: [Bool], edit totals: List<i128>) {
-  proved require is_order(network.node_count, order), is_protected.size == network.node_count
+  spec n = network.node_count
+
+  proved require is_order(n, order), is_protected.size == n, totals.size == n
+  claim totals.size == n
+  claim every v in 0..n {
+    totals[v] == (old totals)[v] + gain_from(network, order, is_protected, v, 0)
+  }
 
   survivors = Survivors.of(network, spared(order, is_protected))
   var is_up = copy survivors.is_up, prospects = Prospects(survivors.into_pieces())
-  for node in 0..network.node_count {
-    if is_up[node] { touch_neighbors(network, node, is_up, edit prospects) }
-  }
+  prove is_up == up_after(order, is_protected)
+  touch_survivors(network, is_up, edit prospects)
 
-  for node in reverse order {
-    prospects.pass_step()
+  for step, node in reverse order {
+    invariant is_up == up_after(order[..step], is_protected) and totals.size == n
+    invariant is_current(network, is_up, prospects)
+    invariant every v in 0..n {
+      pending = if is_up[v] { 0 } else { prospects.exact_gain(v) }
+      totals[v] + pending == (old totals)[v] + gain_from(network, order, is_protected, v, step + 1)
+    }
+
+    proof step_back(order, is_protected, step)
+    pass_step(network, is_up, edit prospects)
+    prove every v in 0..n {
+      gain_from(network, order, is_protected, v, step + 1)
+        == gain_from(network, order, is_protected, v, step + 2)
+          + if is_up[v] { 0 } else { gain_now(network, is_up, v) }
+    } by {
+      gain_at_point(network, order, is_protected, v, step + 1)
+    }
+
     if is_protected[node] { continue }
     totals[node] += prospects.gain(node)
-    is_up[node] = true
-    join_neighbors(network, node, is_up, edit prospects)
-    touch_neighbors(network, node, is_up, edit prospects)
+    restore(network, node, edit is_up, edit prospects)
+  }
+
+  prove every v in 0..n {
+    gain_from(network, order, is_protected, v, 0) == gain_from(network, order, is_protected, v, 1)
+  } by {
+    gain_at_point(network, order, is_protected, v, 0)
   }
 }
 
-// Merges a node's piece with those of its neighbors that are up.
-fn join_neighbors(network: Network, node: Int, is_up: [Bool], edit prospects: Prospects) {
-  for neighbor in network.neighbors[node] {
-    if is_up[neighbor]
-        and prospects.growth.pieces.separating(node, neighbor) is some((small, large)) {
-      prospects.merge(small, large, is_up)
+// Tells the nodes that are down which pieces they touch at the start.
+fn touch_survivors(network: Network, is_up: [Bool], edit prospects: Prospects) {
+  spec n = network.node_count
+
+  proved require is_up.size == n, are_exact(network.links, is_up, prospects.piece_of())
+  proved require every v in 0..n { prospects.tracks(v) }
+  proved require every v in 0..n {
+    every x in 0..n {
+      prospects.touches(v, x) == (prospects.piece_of()[x] == prospects.piece_of()[v])
     }
   }
+
+  claim is_current(network, is_up, prospects) and keeps_gains(is_up, old prospects, prospects)
+
+  spec var known = range_list(0, n).map(_ => false)
+  for node in 0..network.node_count {
+    invariant prospects.piece_of() == (old prospects).piece_of()
+      and keeps_gains(is_up, old prospects, prospects)
+    invariant known.size == n and every x in 0..n { known[x] == (x < node and is_up[x]) }
+    invariant knows_borders(network.links, is_up, known, prospects)
+
+    if is_up[node] {
+      touch_neighbors(network, node, is_up, proof_only(known), edit prospects)
+      spec known = known.with_item_at(node, true)
+    }
+  }
+
+  prove known == is_up
+}
+
+fn pass_step(network: Network, is_up: [Bool], edit prospects: Prospects) {
+  proved require is_current(network, is_up, prospects)
+  claim is_current(network, is_up, prospects)
+  claim every v in 0..is_up.size {
+    is_up[v]
+      or prospects.exact_gain(v) == (old prospects).exact_gain(v) + gain_now(network, is_up, v)
+  }
+
+  prove every v in 0..is_up.size {
+    is_up[v]
+      or pairs_apart(prospects.piece_of(), prospects.touched(v)) == gain_now(network, is_up, v)
+  } by {
+    return_joins_borders(network, is_up, prospects.piece_of(), v, prospects.touched(v))
+  }
+
+  prospects.pass_step()
+}
+
+// Brings back a node that's down.
+fn restore(network: Network, node: Int, edit is_up: List<Bool>, edit prospects: Prospects) {
+  proved require is_current(network, is_up, prospects), is_up.get(node) == false
+  claim is_up == (old is_up).with_item_at(node, true)
+  claim is_current(network, is_up, prospects) and keeps_gains(is_up, old prospects, prospects)
+
+  spec was_up = is_up
+  is_up[node] = true
+  proof return_holds_together(network.links, was_up, is_up, prospects.piece_of(), node)
+  for at, neighbor in network.neighbors[node] {
+    invariant hold_together(network.links, is_up, prospects.piece_of())
+      and hold_links(network.links, was_up, prospects.piece_of())
+    invariant knows_borders(network.links, is_up, was_up, prospects)
+      and keeps_gains(is_up, old prospects, prospects)
+    invariant every other in network.neighbors[node][..at] {
+      if is_up.get(other) == true {
+        prospects.piece_of().get(other) == prospects.piece_of().get(node)
+      }
+    }
+
+    if is_up[neighbor] {
+      connect(network, node, neighbor, is_up, proof_only(was_up), edit prospects)
+    }
+  }
+
+  touch_neighbors(network, node, is_up, proof_only(was_up), edit prospects)
+}
+
+fn connect(
+  network: Network,
+  a: Int,
+  b: Int,
+  is_up: [Bool],
+  known: ProofOnly<List<Bool>>,
+  edit prospects: Prospects,
+) {
+  proved require hold_together(network.links, is_up, prospects.piece_of()),
+    knows_borders(network.links, is_up, known, prospects)
+  proved require is_linked(network.links, a, b), is_up.get(a) == true, is_up.get(b) == true
+  claim hold_together(network.links, is_up, prospects.piece_of())
+    and knows_borders(network.links, is_up, known, prospects)
+  claim keeps_gains(is_up, old prospects, prospects)
+  claim prospects.piece_of()[a] == prospects.piece_of()[b]
+    and only_merges((old prospects).piece_of(), prospects.piece_of())
+
+  (small, large) = prospects.growth.pieces.separating(a, b) else return
+  spec was = prospects.piece_of()
+  prospects.merge(small, large, is_up)
+  proof merge_holds_together(network.links, is_up, was, prospects.piece_of(), a, b)
+  proof borders_after_merge(network.links, known, was, prospects.piece_of(), small, large)
 }
 
 // Tells a node's neighbors that are down that they touch its piece.
-fn touch_neighbors(network: Network, node: Int, is_up: [Bool], edit prospects: Prospects) {
-  for neighbor in network.neighbors[node] {
+fn touch_neighbors(
+  network: Network,
+  node: Int,
+  is_up: [Bool],
+  known: ProofOnly<List<Bool>>,
+  edit prospects: Prospects,
+) {
+  spec n = network.node_count
+
+  proved require is_up.size == n,
+    0 <= node < n,
+    knows_borders(network.links, is_up, known, prospects)
+  claim prospects.piece_of() == (old prospects).piece_of()
+    and keeps_gains(is_up, old prospects, prospects)
+  claim knows_borders(network.links, is_up, known.with_item_at(node, true), prospects)
+
+  spec was = prospects
+  for at, neighbor in network.neighbors[node] {
+    invariant identical(prospects.growth, was.growth)
+      and every v in 0..n { prospects.carries_on(was, v) }
+    invariant every v in 0..n {
+      every x in 0..n {
+        is_told = network.neighbors[node][..at].has(v) and was.piece_of()[x] == was.piece_of()[node]
+        is_up[v] or prospects.touches(v, x) == (was.touches(v, x) or is_told)
+      }
+    }
+
     if not is_up[neighbor] { prospects.touch(neighbor, node) }
   }
+
+  prove every v in 0..n {
+    network.neighbors[node].has(v) == is_linked(network.links, v, node)
+  }
+
+  proof borders_after_return(network.links, known, was.piece_of(), node)
+}
+
+// What protecting a node as well would add to the connected pairs, from one point of an order on.
+pub spec fn gain_from(
+  network: Network,
+  order: [Int],
+  is_protected: [Bool],
+  node: Int,
+  step: Int,
+) -> Int {
+  opaque
+  if not 0 <= node < is_protected.size { return 0 }
+  pairs_from(network, order, is_protected.with_item_at(node, true), step)
+    - pairs_from(network, order, is_protected, step)
 }

@@ -57,6 +57,22 @@ pub proof fn node_connects(links: [Link], is_up: [Bool], node: Int) {
   route_connects(links, is_up, Route { nodes: [node] }, node, node)
 }
 
+// A route to a node and a route on from it make one route.
+pub proof fn routes_chain(links: [Link], is_up: [Bool], a: Int, middle: Int, b: Int) {
+  require is_connected(links, is_up, a, middle), is_connected(links, is_up, middle, b)
+  claim is_connected(links, is_up, a, b)
+
+  prove every first: Route {
+    every second: Route {
+      if leads(links, is_up, first, a, middle) and leads(links, is_up, second, middle, b) {
+        is_connected(links, is_up, a, b)
+      }
+    }
+  } by {
+    route_connects(links, is_up, Route { nodes: first.nodes + second.nodes[1..] }, a, b)
+  }
+}
+
 // A route to one end of a link, and a route on from the other, make one route.
 pub proof fn link_connects(links: [Link], is_up: [Bool], a: Int, near: Int, far: Int, b: Int) {
   require is_connected(links, is_up, a, near),
