@@ -8,11 +8,21 @@ pub data Pick { node: Int, gain: i128 }
 // Adds up the connected pairs at every point of every order. This is what protect raises.
 pub fn total_pairs(network: Network, orders: [List<Int>], protected: [Int] = []) -> i128
     fails Problem {
+  claim succeeds == is_valid_input(network, orders, protected)
+  claim if succeeds {
+    result == pairs_over(network, orders, flags(network, protected))
+  }
+
   check_orders(network, orders)
   is_protected = mark(network.node_count, protected)
+  prove is_protected == flags(network, protected)
   var total: i128 = 0
-  for order in orders {
-    for point in trace_curve(network, order, is_protected).points { total += point.pairs }
+  for at, order in orders {
+    invariant total == pairs_over(network, orders[..at], is_protected)
+
+    points = trace_curve(network, order, is_protected).points
+    proof points_add_up(network, order, is_protected, points, 0)
+    total += points.sum(point => i128(point.pairs))
   }
 
   total
@@ -26,10 +36,53 @@ pub fn protect(
   count: Size,
   protected: [Int] = [],
 ) -> List<Pick> fails Problem {
+  claim succeeds == is_valid_input(network, orders, protected)
+
+  // Each pick has the largest gain, given the ones before it.
+  claim if succeeds {
+    every at, pick in result {
+      is_best(network, orders, with_picks(network, protected, result[..at]), pick)
+    }
+  }
+
+  // It makes all the picks that were asked for, unless no node is left that would gain anything.
+  claim if succeeds {
+    result.size == count
+      or (result.size < count
+        and gains_nothing(network, orders, with_picks(network, protected, result)))
+  }
+
+  // The picks together deliver exactly what they promise.
+  claim if succeeds {
+    pairs_over(network, orders, with_picks(network, protected, result))
+      == pairs_over(network, orders, flags(network, protected)) + result.sum(pick => pick.gain)
+  }
+
+  // No pick is wasted on a node that's protected already.
+  claim if succeeds {
+    every at, pick in result {
+      not protected.has(pick.node) and every earlier in result[..at] { earlier.node != pick.node }
+    }
+  }
+
   check_orders(network, orders)
   var is_protected = mark(network.node_count, protected), picks = List<Pick>()
+  prove is_protected == flags(network, protected)
   while picks.size < count {
+    invariant picks.size <= count and is_protected == with_picks(network, protected, picks)
+    invariant every at, pick in picks {
+      is_best(network, orders, with_picks(network, protected, picks[..at]), pick)
+    }
+
+    invariant pairs_over(network, orders, is_protected)
+      == pairs_over(network, orders, flags(network, protected)) + picks.sum(pick => pick.gain)
+    invariant every at, pick in picks {
+      not protected.has(pick.node) and every earlier in picks[..at] { earlier.node != pick.node }
+    }
+
     pick = best_pick(network, orders, is_protected) else break
+    proof best_is_new(network, orders, is_protected, pick)
+    proof one_more_pick(network, protected, picks, pick)
     is_protected[pick.node] = true
     picks.push(pick)
   }
@@ -38,19 +91,99 @@ pub fn protect(
 }
 
 fn check_orders(network: Network, orders: [List<Int>]) fails Problem {
+  claim succeeds == every order in orders { is_order(network.node_count, order) }
+
   for order in orders { check_order(network.node_count, order) }
 }
 
 // Every gain is worked out afresh, since protecting one node can raise another's as well as lower
 // it.
 fn best_pick(network: Network, orders: [List<Int>], is_protected: [Bool]) -> Pick? {
+  proved require is_protected.size == network.node_count
+  proved require every order in orders { is_order(network.node_count, order) }
+  claim if result is some(pick) {
+    is_best(network, orders, is_protected, pick)
+  } else {
+    gains_nothing(network, orders, is_protected)
+  }
+
   var gains = List.filled(network.node_count, i128(0))
-  for order in orders { add_gains(network, order, is_protected, edit gains) }
+  for at, order in orders {
+    invariant gains.size == network.node_count
+    invariant every node, gain in gains {
+      gain == gain_over(network, orders[..at], is_protected, node)
+    }
+
+    add_gains(network, order, is_protected, edit gains)
+    prove every node, gain in gains {
+      gain == gain_over(network, orders[..at + 1], is_protected, node)
+    } by {
+      one_more_order(network, orders, is_protected, node, at)
+    }
+  }
+
+  prove orders[..orders.size] == orders
+  largest_gain(gains)
+}
+
+fn largest_gain(gains: [i128]) -> Pick? {
+  claim if result is some(pick) {
+    gains.get(pick.node) == pick.gain and pick.gain > 0 and every node, gain in gains {
+      if node < pick.node { gain < pick.gain } else { gain <= pick.gain }
+    }
+  } else {
+    every gain in gains { gain <= 0 }
+  }
 
   var best: Pick? = none
   for node, gain in gains {
+    invariant if best is some(pick) {
+      0 <= pick.node < node
+        and gains[pick.node] == pick.gain
+        and pick.gain > 0
+        and every other in 0..node {
+          if other < pick.node { gains[other] < pick.gain } else { gains[other] <= pick.gain }
+        }
+    } else {
+      every other in 0..node { gains[other] <= 0 }
+    }
+
     if gain > (best?.gain else 0) { best = Pick { node, gain } }
   }
 
   best
+}
+
+spec fn is_valid_input(network: Network, orders: [List<Int>], protected: [Int]) -> Bool {
+  are_nodes(network.node_count, protected)
+    and every order in orders { is_order(network.node_count, order) }
+}
+
+// For each node, whether it was protected from the start or has been picked.
+spec fn with_picks(network: Network, protected: [Int], picks: [Pick]) -> [Bool] {
+  flags(network, protected + picks.map(pick => pick.node))
+}
+
+// What protecting a node as well would add to the connected pairs, counted directly.
+spec fn gain_over(network: Network, orders: [List<Int>], is_protected: [Bool], node: Int) -> Int {
+  if not 0 <= node < is_protected.size { return 0 }
+  pairs_over(network, orders, is_protected.with_item_at(node, true))
+    - pairs_over(network, orders, is_protected)
+}
+
+// Whether the pick has its true gain, which is above 0, and no node has more, nor a lower one as
+// much.
+spec fn is_best(network: Network, orders: [List<Int>], is_protected: [Bool], pick: Pick) -> Bool {
+  opaque
+  0 <= pick.node < network.node_count
+    and 0 < pick.gain
+    and pick.gain == gain_over(network, orders, is_protected, pick.node)
+    and every node in 0..network.node_count {
+      gain = gain_over(network, orders, is_protected, node)
+      if node < pick.node { gain < pick.gain } else { gain <= pick.gain }
+    }
+}
+
+spec fn gains_nothing(network: Network, orders: [List<Int>], is_protected: [Bool]) -> Bool {
+  every node in 0..network.node_count { gain_over(network, orders, is_protected, node) <= 0 }
 }

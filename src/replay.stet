@@ -69,27 +69,3 @@ spec fn pairs_never_increase(points: [Point]) -> Bool {
     every earlier in 0..later { points[later].pairs <= points[earlier].pairs }
   }
 }
-
-proof fn direct_counts_decline(
-  network: Network,
-  order: [Int],
-  is_protected: [Bool],
-  points: [Point],
-) {
-  require is_counted_directly(network, order, is_protected, points)
-  claim pairs_never_increase(points)
-
-  prove every step, point in points {
-    point.pairs == connected_pairs(network, up_after(order[..step], is_protected))
-  }
-
-  prove every later in 0..points.size {
-    every earlier in 0..later { points[later].pairs <= points[earlier].pairs }
-  } by {
-    pairs_stay_connected(
-      network,
-      up_after(order[..later], is_protected),
-      up_after(order[..earlier], is_protected),
-    )
-  }
-}

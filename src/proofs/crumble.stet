@@ -1,0 +1,93 @@
+// Lemmas for the claims on replay, total_pairs and protect.
+
+part of crumble
+
+proof fn direct_counts_decline(
+  network: Network,
+  order: [Int],
+  is_protected: [Bool],
+  points: [Point],
+) {
+  require is_counted_directly(network, order, is_protected, points)
+  claim pairs_never_increase(points)
+
+  prove every step, point in points {
+    point.pairs == connected_pairs(network, up_after(order[..step], is_protected))
+  }
+
+  prove every later in 0..points.size {
+    every earlier in 0..later { points[later].pairs <= points[earlier].pairs }
+  } by {
+    pairs_stay_connected(
+      network,
+      up_after(order[..later], is_protected),
+      up_after(order[..earlier], is_protected),
+    )
+  }
+}
+
+// Protecting more nodes never leaves fewer pairs connected, at any point of any order.
+pub proof fn protection_never_hurts(
+  network: Network,
+  order: [Int],
+  fewer: [Int],
+  more: [Int],
+  step: Int,
+) {
+  require is_order(network.node_count, order),
+    are_nodes(network.node_count, more),
+    0 <= step <= order.size
+  require every node in fewer { more.has(node) }
+  claim replay(network, order, fewer).points[step].pairs
+    <= replay(network, order, more).points[step].pairs
+
+  pairs_stay_connected(
+    network,
+    up_after(order[..step], flags(network, fewer)),
+    up_after(order[..step], flags(network, more)),
+  )
+}
+
+proof fn points_add_up(
+  network: Network,
+  order: [Int],
+  is_protected: [Bool],
+  points: [Point],
+  step: Int,
+) {
+  require is_counted_directly(network, order, is_protected, points), 0 <= step <= points.size
+  decreases points.size - step
+  claim points[step..].sum(point => point.pairs) == pairs_from(network, order, is_protected, step)
+
+  if step < points.size {
+    points_add_up(network, order, is_protected, points, step + 1)
+  }
+}
+
+proof fn one_more_order(
+  network: Network,
+  orders: [List<Int>],
+  is_protected: [Bool],
+  node: Int,
+  at: Int,
+) {
+  require 0 <= at < orders.size
+  claim gain_over(network, orders[..at + 1], is_protected, node)
+    == gain_over(network, orders[..at], is_protected, node)
+      + gain_from(network, orders[at], is_protected, node, 0)
+}
+
+proof fn one_more_pick(network: Network, protected: [Int], picks: [Pick], pick: Pick) {
+  require 0 <= pick.node < network.node_count
+  claim with_picks(network, protected, picks + [pick])
+    == with_picks(network, protected, picks).with_item_at(pick.node, true)
+}
+
+// A node that's protected already would gain nothing.
+proof fn best_is_new(network: Network, orders: [List<Int>], is_protected: [Bool], pick: Pick) {
+  require is_protected.size == network.node_count, is_best(network, orders, is_protected, pick)
+  claim is_protected.get(pick.node) == false
+    and pick.gain == gain_over(network, orders, is_protected, pick.node)
+
+  prove if is_protected[pick.node] { is_protected.with_item_at(pick.node, true) == is_protected }
+}
