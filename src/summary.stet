@@ -35,9 +35,27 @@ pub fn Curve.value(self, step: Int, measure: Measure) -> Int {
 // Returns the step that loses the most in any of the curves, or none if nothing is ever lost. A tie
 // goes to the earlier curve, and then to the earlier step.
 pub fn sharpest_drop(curves: [Curve], measure: Measure) -> Drop? {
+  // The drop that's reported happened.
+  claim if result is some(drop) { is_drop(curves, measure, drop) }
+
+  // No step loses more.
+  claim every curve in curves { loses_at_most(curve, measure, result?.loss else 0) }
+
   var sharpest: Drop? = none
   for index, curve in curves {
+    invariant if sharpest is some(drop) { is_drop(curves, measure, drop) }
+    invariant every earlier in curves[..index] {
+      loses_at_most(earlier, measure, sharpest?.loss else 0)
+    }
+
+    spec to_beat = sharpest?.loss else 0
     for step in 1..curve.points.size {
+      invariant if sharpest is some(drop) { is_drop(curves, measure, drop) }
+      invariant to_beat <= (sharpest?.loss else 0)
+      invariant every earlier in 1..step {
+        loss_in(curve, earlier, measure) <= (sharpest?.loss else 0)
+      }
+
       loss = curve.value(step - 1, measure) - curve.value(step, measure)
       if loss > (sharpest?.loss else 0) { sharpest = Drop { curve: index, step, loss } }
     }
@@ -48,6 +66,8 @@ pub fn sharpest_drop(curves: [Curve], measure: Measure) -> Drop? {
 
 // The curves have to be equally long, since a short one says nothing about the later steps.
 pub fn summarize(curves: [Curve], measure: Measure) -> Summary fails Problem {
+  claim if succeeds { result.sharpest_drop == sharpest_drop(curves, measure) }
+
   first = curves.first() else fail :no_curves
   if curves.any(curve => curve.points.size != first.points.size) { fail :uneven_curves }
 
@@ -82,4 +102,26 @@ fn share_kept(totals: [i128]) -> F64? {
 fn half_life(totals: [i128]) -> Int? {
   if totals[0] == 0 { return none }
   totals.find_where(total => total <= totals[0] / 2)
+}
+
+spec fn loss_in(curve: Curve, step: Int, measure: Measure) -> Int {
+  require 1 <= step < curve.points.size
+
+  (earlier, later) = (curve.points[step - 1], curve.points[step])
+  match measure {
+    :largest => earlier.largest - later.largest
+    :pairs => earlier.pairs - later.pairs
+    :served => earlier.served - later.served
+  }
+}
+
+spec fn is_drop(curves: [Curve], measure: Measure, drop: Drop) -> Bool {
+  curves.get(drop.curve) is some(curve)
+    and 1 <= drop.step < curve.points.size
+    and drop.loss > 0
+    and drop.loss == loss_in(curve, drop.step, measure)
+}
+
+spec fn loses_at_most(curve: Curve, measure: Measure, most: Int) -> Bool {
+  every step in 1..curve.points.size { loss_in(curve, step, measure) <= most }
 }
