@@ -39,11 +39,7 @@ pub fn protect(
   claim succeeds == is_valid_input(network, orders, protected)
 
   // Each pick has the largest gain, given the ones before it.
-  claim if succeeds {
-    every at, pick in result {
-      is_best(network, orders, with_picks(network, protected, result[..at]), pick)
-    }
-  }
+  claim if succeeds { are_each_best(network, orders, protected, result) }
 
   // It makes all the picks that were asked for, unless no node is left that would gain anything.
   claim if succeeds {
@@ -59,26 +55,17 @@ pub fn protect(
   }
 
   // No pick is wasted on a node that's protected already.
-  claim if succeeds {
-    every at, pick in result {
-      not protected.has(pick.node) and every earlier in result[..at] { earlier.node != pick.node }
-    }
-  }
+  claim if succeeds { are_new(protected, result) }
 
   check_orders(network, orders)
   var is_protected = mark(network.node_count, protected), picks = List<Pick>()
   prove is_protected == flags(network, protected)
   while picks.size < count {
     invariant picks.size <= count and is_protected == with_picks(network, protected, picks)
-    invariant every at, pick in picks {
-      is_best(network, orders, with_picks(network, protected, picks[..at]), pick)
-    }
-
+    invariant are_each_best(network, orders, protected, picks)
     invariant pairs_over(network, orders, is_protected)
       == pairs_over(network, orders, flags(network, protected)) + picks.sum(pick => pick.gain)
-    invariant every at, pick in picks {
-      not protected.has(pick.node) and every earlier in picks[..at] { earlier.node != pick.node }
-    }
+    invariant are_new(protected, picks)
 
     pick = best_pick(network, orders, is_protected) else break
     proof best_is_new(network, orders, is_protected, pick)
@@ -127,26 +114,11 @@ fn best_pick(network: Network, orders: [List<Int>], is_protected: [Bool]) -> Pic
 }
 
 fn largest_gain(gains: [i128]) -> Pick? {
-  claim if result is some(pick) {
-    gains.get(pick.node) == pick.gain and pick.gain > 0 and every node, gain in gains {
-      if node < pick.node { gain < pick.gain } else { gain <= pick.gain }
-    }
-  } else {
-    every gain in gains { gain <= 0 }
-  }
+  claim is_first_largest(gains, result)
 
   var best: Pick? = none
   for node, gain in gains {
-    invariant if best is some(pick) {
-      0 <= pick.node < node
-        and gains[pick.node] == pick.gain
-        and pick.gain > 0
-        and every other in 0..node {
-          if other < pick.node { gains[other] < pick.gain } else { gains[other] <= pick.gain }
-        }
-    } else {
-      every other in 0..node { gains[other] <= 0 }
-    }
+    invariant is_first_largest(gains[..node], best)
 
     if gain > (best?.gain else 0) { best = Pick { node, gain } }
   }
@@ -184,6 +156,30 @@ spec fn is_best(network: Network, orders: [List<Int>], is_protected: [Bool], pic
     }
 }
 
+spec fn are_each_best(
+  network: Network,
+  orders: [List<Int>],
+  protected: [Int],
+  picks: [Pick],
+) -> Bool {
+  every at, pick in picks {
+    is_best(network, orders, with_picks(network, protected, picks[..at]), pick)
+  }
+}
+
+spec fn are_new(protected: [Int], picks: [Pick]) -> Bool {
+  every at, pick in picks {
+    not protected.has(pick.node) and every earlier in picks[..at] { earlier.node != pick.node }
+  }
+}
+
 spec fn gains_nothing(network: Network, orders: [List<Int>], is_protected: [Bool]) -> Bool {
   every node in 0..network.node_count { gain_over(network, orders, is_protected, node) <= 0 }
+}
+
+spec fn is_first_largest(gains: [i128], best: Pick?) -> Bool {
+  pick = best else return every gain in gains { gain <= 0 }
+  gains.get(pick.node) == pick.gain and pick.gain > 0 and every node, gain in gains {
+    if node < pick.node { gain < pick.gain } else { gain <= pick.gain }
+  }
 }
