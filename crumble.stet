@@ -5,11 +5,9 @@ pub module
 part src/replay, src/orders, src/summary, src/protection, src/proofs/crumble
 
 import random
-import ./src/direct_count {
-  connected_pairs, flags, is_direct_count, pairs_from, pairs_over, up_after,
-}
+import ./src/direct_count { flags, is_direct_count, pairs_from, pairs_over, up_after }
 import ./src/failures { are_nodes, check_order, is_order, mark, spared, step_back }
-import ./src/gains { add_gains, gain_from }
+import ./src/gains { add_gains }
 import ./src/network as networks
 import ./src/problem
 import ./src/proofs/routes { pairs_stay_connected }

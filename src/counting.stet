@@ -21,27 +21,12 @@ pub proof fn nodes_add(n: Int, both: fn(Int) -> Bool, f: fn(Int) -> Bool, g: fn(
   if n > 0 { nodes_add(n - 1, both, f, g) }
 }
 
-pub proof fn fewer_pairs(n: Int, f: fn(Int, Int) -> Bool, g: fn(Int, Int) -> Bool) {
-  require every b in 0..n {
-    every a in 0..b {
-      if f(a, b) { g(a, b) }
-    }
-  }
-
-  claim count_pairs(n, f) <= count_pairs(n, g)
-
-  if n > 0 { fewer_pairs(n - 1, f, g) }
-}
-
 pub proof fn same_pairs(n: Int, f: fn(Int, Int) -> Bool, g: fn(Int, Int) -> Bool) {
   require every b in 0..n {
     every a in 0..b { f(a, b) == g(a, b) }
   }
 
   claim count_pairs(n, f) == count_pairs(n, g)
-
-  fewer_pairs(n, f, g)
-  fewer_pairs(n, g, f)
 }
 
 // The pairs in two relations that don't overlap.
@@ -100,28 +85,4 @@ pub proof fn pairs_across(
       same_nodes(b, a => now(a, b), a => was(a, b))
     }
   }
-}
-
-pub proof fn sums_add<T: Exact>(items: [T], both: fn(T) -> Int, f: fn(T) -> Int, g: fn(T) -> Int) {
-  require every item in items { both(item) == f(item) + g(item) }
-  claim items.sum(both) == items.sum(f) + items.sum(g)
-
-  if items.size > 0 { sums_add(items[..items.size - 1], both, f, g) }
-}
-
-pub proof fn filtered_sum_adds<T: Exact>(
-  items: [T],
-  changes: fn(T) -> Bool,
-  now: fn(T) -> Int,
-  was: fn(T) -> Int,
-  added: fn(T) -> Int,
-) {
-  require every item in items {
-    now(item) == was(item) + if changes(item) { added(item) } else { 0 }
-  }
-
-  claim items.sum(now) == items.sum(was) + items.filter(changes).sum(added)
-
-  filter_sum(items, changes, added)
-  sums_add(items, now, was, item => if changes(item) { added(item) } else { 0 })
 }

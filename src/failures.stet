@@ -9,9 +9,7 @@ pub fn check_order(node_count: Size, order: [Int]) fails Problem {
   claim succeeds == is_order(node_count, order)
 
   var is_seen = List.filled(node_count, false)
-  for at, node in order {
-    invariant is_order(node_count, order[..at]) and marks(is_seen, node_count, order[..at])
-
+  for node in order {
     check_node(node_count, node)
     if is_seen[node] { fail :repeated_node(node) }
     is_seen[node] = true
@@ -24,9 +22,7 @@ pub fn mark(node_count: Size, nodes: [Int]) -> List<Bool> fails Problem {
   claim if succeeds { marks(result, node_count, nodes) }
 
   var is_marked = List.filled(node_count, false)
-  for at, node in nodes {
-    invariant are_nodes(node_count, nodes[..at]) and marks(is_marked, node_count, nodes[..at])
-
+  for node in nodes {
     check_node(node_count, node)
     is_marked[node] = true
   }
@@ -43,7 +39,6 @@ pub fn spared(order: [Int], is_protected: [Bool]) -> List<Int> {
 
   var is_up = List.filled(is_protected.size, true)
   for at, node in order {
-    invariant is_up.size == is_protected.size
     invariant every x in 0..is_up.size { is_up[x] == (is_protected[x] or not order[..at].has(x)) }
 
     is_up[node] = is_protected[node]

@@ -4,12 +4,12 @@ part proofs/gains
 
 import ./counting { pairs_add }
 import ./direct_count { connected_pairs, is_connected, pairs_from, up_after }
-import ./failures { is_order, spared, step_back }
+import ./failures { is_order, spared }
 import ./network { Link, Network, is_linked }
-import ./pieces { is_merged, pairs_within }
+import ./pieces { is_merged }
 import ./proofs/routes {
-  are_exact, hold_links, hold_together, link_connects, merge_holds_together, node_connects,
-  only_merges, pieces_count_pairs, return_holds_together, routes_chain,
+  are_exact, hold_links, hold_together, link_connects, merge_holds_together, only_merges,
+  pieces_count_pairs, return_holds_together, routes_chain,
 }
 import ./prospects { Prospects, is_apart, pairs_apart }
 import ./survivors { Survivors }
@@ -26,27 +26,21 @@ pub fn add_gains(network: Network, order: [Int], is_protected: [Bool], edit tota
 
   survivors = Survivors.of(network, spared(order, is_protected))
   var is_up = copy survivors.is_up, prospects = Prospects(survivors.into_pieces())
-  prove is_up == up_after(order, is_protected)
   touch_survivors(network, is_up, edit prospects)
 
   for step, node in reverse order {
     invariant is_up == up_after(order[..step], is_protected) and totals.size == n
+
+    // The pieces are the network's, and each node that's down touches just those that it borders.
     invariant is_current(network, is_up, prospects)
+
+    // A node's gain is kept in its prospect while it's down, and moves to its total as it returns.
     invariant every v in 0..n {
       pending = if is_up[v] { 0 } else { prospects.exact_gain(v) }
       totals[v] + pending == (old totals)[v] + gain_from(network, order, is_protected, v, step + 1)
     }
 
-    proof step_back(order, is_protected, step)
     pass_step(network, is_up, edit prospects)
-    prove every v in 0..n {
-      gain_from(network, order, is_protected, v, step + 1)
-        == gain_from(network, order, is_protected, v, step + 2)
-          + if is_up[v] { 0 } else { gain_now(network, is_up, v) }
-    } by {
-      gain_at_point(network, order, is_protected, v, step + 1)
-    }
-
     if is_protected[node] { continue }
     totals[node] += prospects.gain(node)
     restore(network, node, edit is_up, edit prospects)
@@ -75,20 +69,16 @@ fn touch_survivors(network: Network, is_up: [Bool], edit prospects: Prospects) {
 
   spec var known = range_list(0, n).map(_ => false)
   for node in 0..network.node_count {
-    invariant prospects.piece_of() == (old prospects).piece_of()
-      and keeps_gains(is_up, old prospects, prospects)
     invariant known.size == n and every x in 0..n { known[x] == (x < node and is_up[x]) }
-    invariant knows_borders(network.links, is_up, known, prospects)
 
     if is_up[node] {
       touch_neighbors(network, node, is_up, proof_only(known), edit prospects)
       spec known = known.with_item_at(node, true)
     }
   }
-
-  prove known == is_up
 }
 
+// Credits each node that's down with what its return would connect at this point.
 fn pass_step(network: Network, is_up: [Bool], edit prospects: Prospects) {
   proved require is_current(network, is_up, prospects)
   claim is_current(network, is_up, prospects)
@@ -135,6 +125,7 @@ fn restore(network: Network, node: Int, edit is_up: List<Bool>, edit prospects: 
   touch_neighbors(network, node, is_up, proof_only(was_up), edit prospects)
 }
 
+// Merges the pieces at the two ends of a link.
 fn connect(
   network: Network,
   a: Int,

@@ -51,7 +51,6 @@ pub fn Growth.merge(edit self, small: Int, large: Int) {
   spec was = self
   difference = @piece_area(small) - @piece_area(large)
   for at, node in @pieces.members[small] {
-    invariant @corrections.size == was.corrections.size
     invariant every x, correction in @corrections {
       correction
         == was.corrections[x] + if @pieces.members[small][..at].has(x) { difference } else { 0 }

@@ -72,9 +72,7 @@ fn check_demands(node_count: Size, demands: [Demand]) fails Problem {
   claim succeeds == demands_fit(node_count, demands)
 
   var total = 0
-  for at, demand in demands {
-    invariant total == demands[..at].sum(it => it.amount)
-
+  for demand in demands {
     check_node(node_count, demand.from)
     check_node(node_count, demand.to)
     if demand.amount < 0 { fail :negative_demand(demand.amount) }
@@ -86,9 +84,7 @@ fn index_links(node_count: Size, links: [Link]) -> List<List<Int>> {
   claim result.size == node_count and lists_neighbors(links, result)
 
   var neighbors = List.filled(node_count, List<Int>())
-  for at, link in links {
-    invariant neighbors.size == node_count and lists_neighbors(links[..at], neighbors)
-
+  for link in links {
     neighbors[link.from].push(link.to)
     neighbors[link.to].push(link.from)
   }
@@ -100,9 +96,7 @@ fn index_demands(node_count: Size, demands: [Demand]) -> List<List<Demand>> {
   claim result.size == node_count and lists_demands(demands, result)
 
   var demands_at = List.filled(node_count, List<Demand>())
-  for at, demand in demands {
-    invariant demands_at.size == node_count and lists_demands(demands[..at], demands_at)
-
+  for demand in demands {
     demands_at[demand.from].push(demand)
     if demand.to != demand.from { demands_at[demand.to].push(demand) }
   }

@@ -4,7 +4,7 @@
 // it's relabeled, so all the merges together take O(n log n), and finding a node's piece is one
 // read.
 
-import ./counting { count_nodes, count_pairs, no_pairs, nodes_add, pairs_across, same_nodes }
+import ./counting { count_nodes, count_pairs, pairs_across }
 
 // A piece has the number of one of its members.
 pub type Pieces {
@@ -80,7 +80,6 @@ pub fn Pieces.merge(edit self, small: Int, large: Int) {
   spec was = @piece_of
   moved = replace(edit @members[small], [])
   for at, node in moved {
-    invariant @piece_of.size == was.size
     invariant every x in 0..was.size {
       @piece_of[x] == if moved[..at].has(x) { large } else { was[x] }
     }
@@ -101,11 +100,6 @@ proof fn all_alone(n: Int) {
 
   claim pairs_within(piece_of) == 0
   claim every piece in 0..n { piece_size(piece_of, piece) == 1 }
-
-  no_pairs(n, (a, b) => piece_of.get(a) == piece_of.get(b))
-  prove every piece in 0..n { piece_size(piece_of, piece) == 1 } by {
-    count_differs_at(range_list(0, n), piece, node => piece_of.get(node) == piece, _ => false)
-  }
 }
 
 pub proof fn sizes_after_merge(was: [Int], now: [Int], small: Int, large: Int) {
@@ -114,11 +108,7 @@ pub proof fn sizes_after_merge(was: [Int], now: [Int], small: Int, large: Int) {
   claim piece_size(now, large) == piece_size(was, small) + piece_size(was, large)
   claim every piece in 0..was.size {
     if piece != small and piece != large { piece_size(now, piece) == piece_size(was, piece) }
-  } by {
-    same_nodes(was.size, x => now.get(x) == piece, x => was.get(x) == piece)
   }
-
-  nodes_add(was.size, x => now.get(x) == large, x => was.get(x) == small, x => was.get(x) == large)
 }
 
 proof fn pairs_after_merge(was: [Int], now: [Int], small: Int, large: Int) {

@@ -10,7 +10,7 @@
 
 part proofs/prospects
 
-import ./counting { count_nodes, count_pairs, no_pairs, nodes_add, pairs_across, same_pairs }
+import ./counting { count_nodes, count_pairs, no_pairs, pairs_across, same_pairs }
 import ./growth { Growth }
 import ./pieces { Pieces, are_apart, is_merged, piece_size }
 
@@ -144,8 +144,6 @@ pub fn Prospects.merge(edit self, small: Int, large: Int, is_up: [Bool]) {
   }
 
   for at, node in released {
-    invariant identical(@growth, merged.growth)
-    invariant every v in 0..@size() { @carries_on(merged, v) }
     invariant every v in 0..@size() {
       every x in 0..@size() {
         @touches(v, x)
@@ -178,7 +176,6 @@ fn Prospects.release_watchers(edit self, piece: Int, is_up: [Bool], edit release
   size = @growth.pieces.size_of(piece)
   watchers = replace(edit @watchers[piece], Set())
   for node in watchers {
-    invariant @prospects.size == was.size()
     invariant every v, prospect in @prospects { prospect.anchor == was.prospects[v].anchor }
     invariant every v, prospect in @prospects {
       if watchers.has(v) and not _rest.has(v) and not is_up[v] {

@@ -17,9 +17,7 @@ pub fn total_pairs(network: Network, orders: [List<Int>], protected: [Int] = [])
   is_protected = mark(network.node_count, protected)
   prove is_protected == flags(network, protected)
   var total: i128 = 0
-  for at, order in orders {
-    invariant total == pairs_over(network, orders[..at], is_protected)
-
+  for order in orders {
     points = trace_curve(network, order, is_protected).points
     proof points_add_up(network, order, is_protected, points, 0)
     total += points.sum(point => i128(point.pairs))
@@ -59,13 +57,8 @@ pub fn protect(
 
   check_orders(network, orders)
   var is_protected = mark(network.node_count, protected), picks = List<Pick>()
-  prove is_protected == flags(network, protected)
   while picks.size < count {
     invariant picks.size <= count and is_protected == with_picks(network, protected, picks)
-    invariant are_each_best(network, orders, protected, picks)
-    invariant pairs_over(network, orders, is_protected)
-      == pairs_over(network, orders, flags(network, protected)) + picks.sum(pick => pick.gain)
-    invariant are_new(protected, picks)
 
     pick = best_pick(network, orders, is_protected) else break
     proof best_is_new(network, orders, is_protected, pick)
@@ -96,20 +89,13 @@ fn best_pick(network: Network, orders: [List<Int>], is_protected: [Bool]) -> Pic
 
   var gains = List.filled(network.node_count, i128(0))
   for at, order in orders {
-    invariant gains.size == network.node_count
     invariant every node, gain in gains {
       gain == gain_over(network, orders[..at], is_protected, node)
     }
 
     add_gains(network, order, is_protected, edit gains)
-    prove every node, gain in gains {
-      gain == gain_over(network, orders[..at + 1], is_protected, node)
-    } by {
-      one_more_order(network, orders, is_protected, node, at)
-    }
   }
 
-  prove orders[..orders.size] == orders
   largest_gain(gains)
 }
 
@@ -118,8 +104,6 @@ fn largest_gain(gains: [i128]) -> Pick? {
 
   var best: Pick? = none
   for node, gain in gains {
-    invariant is_first_largest(gains[..node], best)
-
     if gain > (best?.gain else 0) { best = Pick { node, gain } }
   }
 

@@ -19,7 +19,6 @@ pub fn replay(network: Network, order: [Int], protected: [Int] = []) -> Curve fa
 
   check_order(network.node_count, order)
   is_protected = mark(network.node_count, protected)
-  prove is_protected == flags(network, protected)
   trace_curve(network, order, is_protected)
 }
 
@@ -37,14 +36,12 @@ fn trace_curve(network: Network, order: [Int], is_protected: [Bool]) -> Curve {
   for step, node in reverse order {
     invariant survivors.is_exact(network)
       and survivors.is_up == up_after(order[..step], is_protected)
-    invariant points.size == order.size + 1
     invariant every later in step..=order.size {
       is_direct_count(network, up_after(order[..later], is_protected), points[later])
     }
 
     proof step_back(order, is_protected, step)
     if not is_protected[node] { survivors.restore(network, node) }
-    proof counts_are_direct(network, survivors)
     points[step] = survivors.point()
   }
 

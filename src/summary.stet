@@ -43,19 +43,7 @@ pub fn sharpest_drop(curves: [Curve], measure: Measure) -> Drop? {
 
   var sharpest: Drop? = none
   for index, curve in curves {
-    invariant if sharpest is some(drop) { is_drop(curves, measure, drop) }
-    invariant every earlier in curves[..index] {
-      loses_at_most(earlier, measure, sharpest?.loss else 0)
-    }
-
-    spec to_beat = sharpest?.loss else 0
     for step in 1..curve.points.size {
-      invariant if sharpest is some(drop) { is_drop(curves, measure, drop) }
-      invariant to_beat <= (sharpest?.loss else 0)
-      invariant every earlier in 1..step {
-        loss_in(curve, earlier, measure) <= (sharpest?.loss else 0)
-      }
-
       loss = curve.value(step - 1, measure) - curve.value(step, measure)
       if loss > (sharpest?.loss else 0) { sharpest = Drop { curve: index, step, loss } }
     }

@@ -2,14 +2,13 @@
 
 part proofs/survivors
 
-import ./counting { filtered_sum_adds, same_nodes, sums_add }
-import ./direct_count { is_connected, is_direct_count, is_largest_piece, reach }
+import ./direct_count { is_connected, is_direct_count, reach }
 import ./failures { is_order, marks }
 import ./network { Demand, Network, is_linked }
-import ./pieces { Pieces, are_apart, is_merged, sizes_after_merge, piece_size }
+import ./pieces { Pieces, are_apart, is_merged, piece_size, sizes_after_merge }
 import ./proofs/routes {
-  are_exact, hold_links, hold_together, only_merges, merge_holds_together, pieces_count_pairs,
-  pieces_decide, return_holds_together,
+  hold_links, hold_together, merge_holds_together, only_merges, pieces_count_pairs, pieces_decide,
+  return_holds_together,
 }
 
 // The state of a network after some failures.

@@ -11,10 +11,6 @@ proof fn direct_counts_decline(
   require is_counted_directly(network, order, is_protected, points)
   claim pairs_never_increase(points)
 
-  prove every step, point in points {
-    point.pairs == connected_pairs(network, up_after(order[..step], is_protected))
-  }
-
   prove every later in 0..points.size {
     every earlier in 0..later { points[later].pairs <= points[earlier].pairs }
   } by {
@@ -64,19 +60,6 @@ proof fn points_add_up(
   }
 }
 
-proof fn one_more_order(
-  network: Network,
-  orders: [List<Int>],
-  is_protected: [Bool],
-  node: Int,
-  at: Int,
-) {
-  require 0 <= at < orders.size
-  claim gain_over(network, orders[..at + 1], is_protected, node)
-    == gain_over(network, orders[..at], is_protected, node)
-      + gain_from(network, orders[at], is_protected, node, 0)
-}
-
 proof fn one_more_pick(network: Network, protected: [Int], picks: [Pick], pick: Pick) {
   require 0 <= pick.node < network.node_count
   claim with_picks(network, protected, picks + [pick])
@@ -88,6 +71,4 @@ proof fn best_is_new(network: Network, orders: [List<Int>], is_protected: [Bool]
   require is_protected.size == network.node_count, is_best(network, orders, is_protected, pick)
   claim is_protected.get(pick.node) == false
     and pick.gain == gain_over(network, orders, is_protected, pick.node)
-
-  prove if is_protected[pick.node] { is_protected.with_item_at(pick.node, true) == is_protected }
 }

@@ -49,11 +49,6 @@ proof fn gain_at_point(network: Network, order: [Int], is_protected: [Bool], nod
       } else {
         gain_now(network, up_after(order[..step], is_protected), node)
       }
-
-  is_up = up_after(order[..step], is_protected)
-  prove up_after(order[..step], is_protected.with_item_at(node, true))
-    == is_up.with_item_at(node, true)
-  prove if is_up[node] { is_up.with_item_at(node, true) == is_up }
 }
 
 proof fn borders_after_return(links: [Link], known: [Bool], piece_of: [Int], node: Int) {
@@ -110,7 +105,6 @@ proof fn border_connects(
   require hold_together(links, is_up, piece_of), borders(links, was_up, piece_of, v, x)
   claim is_up[x] and is_connected(links, is_up, x, v) and is_connected(links, is_up, v, x)
 
-  node_connects(links, is_up, v)
   prove every w in 0..was_up.size {
     if was_up[w] and is_linked(links, v, w) and piece_of[w] == piece_of[x] {
       is_up[x] and is_connected(links, is_up, x, v) and is_connected(links, is_up, v, x)
@@ -149,16 +143,6 @@ proof fn return_joins_borders(
   claim gain_now(network, was_up, v) == pairs_apart(piece_of, group)
 
   (is_up, joined) = (was_up.with_item_at(v, true), joined_to(piece_of, group, v))
-  prove group[v]
-  prove every a in 0..n {
-    every b in 0..n {
-      if piece_of[a] == piece_of[b] { group[a] == group[b] }
-    }
-  }
-
-  prove every w in 0..n {
-    if was_up[w] and is_linked(links, v, w) { group[w] }
-  }
 
   return_holds_together(links, was_up, is_up, piece_of, v)
   prove every a in 0..n {
@@ -171,9 +155,6 @@ proof fn return_joins_borders(
     routes_chain(links, is_up, a, v, b)
   }
 
-  prove hold_together(links, is_up, joined)
-  prove hold_links(links, is_up, joined)
-  pieces_count_pairs(network, was_up, piece_of)
   pieces_count_pairs(network, is_up, joined)
   pairs_add(
     n,

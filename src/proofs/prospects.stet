@@ -94,12 +94,6 @@ proof fn group_gains_piece(piece_of: [Int], was: [Bool], now: [Bool], piece: Int
   claim pairs_apart(piece_of, now)
     == pairs_apart(piece_of, was) + group_size(was) * piece_size(piece_of, piece)
 
-  nodes_add(
-    piece_of.size,
-    x => now.get(x) == true,
-    x => was.get(x) == true,
-    x => piece_of.get(x) == piece,
-  )
   pairs_across(
     piece_of.size,
     (a, b) => is_apart(piece_of, was, a, b),
@@ -116,7 +110,6 @@ proof fn nothing_watched(all: Prospects, v: Int) {
 
   (piece_of, watched) = (all.piece_of(), all.watched(v))
   no_pairs(piece_of.size, (a, b) => is_apart(piece_of, watched, a, b))
-  prove group_size(watched) == 0
 }
 
 proof fn is_left_alone(was: Prospects, now: Prospects, v: Int) {
@@ -196,8 +189,6 @@ proof fn gain_after_step(was: Prospects, now: Prospects, v: Int) {
   }
 
   claim now.has_gained(was, v)
-
-  prove now.watched(v) == was.watched(v)
 
   if was.tracks(v) {
     group_gains_piece(

@@ -1,6 +1,5 @@
 // Facts about routes, and when pieces say exactly which nodes are connected.
 
-import ../counting { fewer_pairs, same_pairs }
 import ../direct_count { Route, connected_pairs, is_connected, leads }
 import ../network { Link, Network, is_linked }
 import ../pieces { is_merged, pairs_within }
@@ -91,17 +90,6 @@ pub proof fn link_connects(links: [Link], is_up: [Bool], a: Int, near: Int, far:
   }
 }
 
-pub proof fn stays_connected(links: [Link], was_up: [Bool], is_up: [Bool], a: Int, b: Int) {
-  require is_no_worse(was_up, is_up)
-  claim if is_connected(links, was_up, a, b) { is_connected(links, is_up, a, b) }
-
-  prove every route: Route {
-    if leads(links, was_up, route, a, b) { is_connected(links, is_up, a, b) }
-  } by {
-    route_connects(links, is_up, route, a, b)
-  }
-}
-
 // Fewer failures leave at least as many pairs connected.
 pub proof fn pairs_stay_connected(network: Network, was_up: [Bool], is_up: [Bool]) {
   spec links = network.links
@@ -114,15 +102,7 @@ pub proof fn pairs_stay_connected(network: Network, was_up: [Bool], is_up: [Bool
     every a in 0..b {
       if is_connected(links, was_up, a, b) { is_connected(links, is_up, a, b) }
     }
-  } by {
-    stays_connected(links, was_up, is_up, a, b)
   }
-
-  fewer_pairs(
-    network.node_count,
-    (a, b) => is_connected(links, was_up, a, b),
-    (a, b) => is_connected(links, is_up, a, b),
-  )
 }
 
 proof fn route_stays_in_piece(
@@ -176,11 +156,6 @@ pub proof fn pieces_count_pairs(network: Network, is_up: [Bool], piece_of: [Int]
   claim connected_pairs(network, is_up) == pairs_within(piece_of)
 
   pieces_decide(network.links, is_up, piece_of)
-  same_pairs(
-    is_up.size,
-    (a, b) => is_connected(network.links, is_up, a, b),
-    (a, b) => piece_of.get(a) == piece_of.get(b),
-  )
 }
 
 pub proof fn return_holds_together(
@@ -196,13 +171,6 @@ pub proof fn return_holds_together(
   claim hold_together(links, is_up, piece_of)
 
   node_connects(links, is_up, node)
-  prove every a in 0..is_up.size {
-    every b in 0..is_up.size {
-      if is_connected(links, was_up, a, b) { is_connected(links, is_up, a, b) }
-    }
-  } by {
-    stays_connected(links, was_up, is_up, a, b)
-  }
 }
 
 // Merging the pieces at the two ends of a link makes a piece that holds together.

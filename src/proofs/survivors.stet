@@ -41,26 +41,6 @@ spec fn demand_into(network: Network, nodes: [Int], piece_of: [Int], piece: Int)
   network.demands.sum(it => amount_into(it, nodes, piece_of, piece))
 }
 
-// If a total only changes for the demands at one node, the node's own list has all of the change.
-proof fn demands_add_at(
-  network: Network,
-  node: Int,
-  now: fn(Demand) -> Int,
-  was: fn(Demand) -> Int,
-  added: fn(Demand) -> Int,
-) {
-  require 0 <= node < network.node_count
-  require every it in network.demands {
-    now(it) == was(it) + if it.from == node or it.to == node { added(it) } else { 0 }
-  }
-
-  claim network.demands.sum(now) == network.demands.sum(was) + network.demands_at[node].sum(added)
-
-  here = network.demands_at[node]
-  prove identical(here, network.demands.filter(it => it.from == node or it.to == node))
-  filtered_sum_adds(network.demands, it => it.from == node or it.to == node, now, was, added)
-}
-
 proof fn demand_after_return(
   network: Network,
   was_up: [Bool],
@@ -73,14 +53,6 @@ proof fn demand_after_return(
   claim demand_within(network, is_up, piece_of)
     == demand_within(network, was_up, piece_of)
       + network.demands_at[node].sum(it => if it.from == it.to { it.amount } else { 0 })
-
-  demands_add_at(
-    network,
-    node,
-    it => amount_within(it, is_up, piece_of),
-    it => amount_within(it, was_up, piece_of),
-    it => if it.from == it.to { it.amount } else { 0 },
-  )
 }
 
 proof fn demand_from_one_more(
@@ -95,14 +67,6 @@ proof fn demand_from_one_more(
   claim demand_into(network, nodes + [node], piece_of, piece)
     == demand_into(network, nodes, piece_of, piece)
       + network.demands_at[node].sum(it => amount_from(it, node, piece_of, piece))
-
-  demands_add_at(
-    network,
-    node,
-    it => amount_into(it, nodes + [node], piece_of, piece),
-    it => amount_into(it, nodes, piece_of, piece),
-    it => amount_from(it, node, piece_of, piece),
-  )
 }
 
 // The amount of a demand at this node, if its other end is in the piece.
@@ -127,14 +91,6 @@ proof fn demand_after_merge(
   claim demand_within(network, is_up, now)
     == demand_within(network, is_up, was.piece_of)
       + demand_into(network, was.members[small], was.piece_of, large)
-
-  moved = was.members[small]
-  sums_add(
-    network.demands,
-    it => amount_within(it, is_up, now),
-    it => amount_within(it, is_up, was.piece_of),
-    it => amount_into(it, moved, was.piece_of, large),
-  )
 }
 
 proof fn largest_after_return(
@@ -158,7 +114,6 @@ proof fn largest_after_return(
     x => piece_of.get(x) == piece_of[node],
     _ => false,
   )
-  prove piece_size(piece_of, piece_of[node]) == 1
 }
 
 proof fn largest_after_merge(
@@ -174,7 +129,6 @@ proof fn largest_after_merge(
   claim is_largest(is_up, now, max(size, piece_size(now.piece_of, large)))
 
   sizes_after_merge(was.piece_of, now.piece_of, small, large)
-  prove now.piece_of[large] == large
 }
 
 pub proof fn counts_are_direct(network: Network, survivors: Survivors) {
@@ -193,15 +147,5 @@ pub proof fn counts_are_direct(network: Network, survivors: Survivors) {
   )
   prove every node, piece in piece_of {
     reach(network, is_up, node) == if is_up[node] { piece_size(piece_of, piece) } else { 0 }
-  } by {
-    if is_up[node] {
-      same_nodes(
-        is_up.size,
-        x => is_connected(links, is_up, node, x),
-        x => piece_of.get(x) == piece,
-      )
-    }
   }
-
-  prove is_largest_piece(network, is_up, survivors.largest)
 }
