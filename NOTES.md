@@ -13,3 +13,15 @@
 4. The gain that I'm told is the gain that I get, and protecting a node never makes things worse.
 5. No step loses more than the one that's reported as the sharpest drop.
 6. Input that makes no sense is refused, and never turned into a plausible curve.
+
+## Other rules
+- A link may be repeated or join a node to itself, and neither changes a curve. Repeated demands add up. A demand from a node to itself is served while that node is up.
+- A network has at most 2^32 nodes, and its demands are whole numbers from 0 that add up to at most 2^63 - 1, so that every count fits in an Int.
+- A node may be listed as protected more than once.
+- A tie between nodes goes to the lower one, in `protect`, `order_by` and `hubs_first`. A tie between drops goes to the earlier curve, and then to the earlier step.
+- `protect` returns fewer picks than were asked for once no node would gain anything.
+- `order_by` needs exactly one number for each node, and refuses NaN.
+- `hubs_first` counts a node's distinct neighbors once, in the whole network, and doesn't count again as nodes fail.
+- `summarize` refuses an empty list of curves, and curves of different lengths. `sharpest_drop` and `protect` accept different lengths.
+- A measure that starts at 0 has no share kept and no half-life, and one that never falls has no sharpest drop.
+- `Curve.value` and `Network.neighbor_count` panic on a step or a node that doesn't exist, as an index does.
