@@ -21,6 +21,23 @@ pub proof fn nodes_add(n: Int, both: fn(Int) -> Bool, f: fn(Int) -> Bool, g: fn(
   if n > 0 { nodes_add(n - 1, both, f, g) }
 }
 
+// Counting along a list that has no node twice is the same as counting over all the nodes.
+pub proof fn count_listed(n: Int, nodes: [Int], passes: fn(Int) -> Bool) {
+  require nodes.all_distinct(node => node), every node in nodes { 0 <= node < n }
+  claim nodes.count(passes) == count_nodes(n, node => nodes.has(node) and passes(node))
+
+  if nodes.last() is some(last) {
+    rest = nodes[..nodes.size - 1]
+    count_listed(n, rest, passes)
+    count_differs_at(
+      range_list(0, n),
+      last,
+      node => nodes.has(node) and passes(node),
+      node => rest.has(node) and passes(node),
+    )
+  }
+}
+
 pub proof fn same_pairs(n: Int, f: fn(Int, Int) -> Bool, g: fn(Int, Int) -> Bool) {
   require every b in 0..n {
     every a in 0..b { f(a, b) == g(a, b) }

@@ -1,5 +1,6 @@
 // A network that has been checked, and indexed by node.
 
+import ./counting { count_listed, count_nodes }
 import ./problem { Problem }
 
 // With more nodes than this, the number of pairs wouldn't fit in an Int.
@@ -51,8 +52,12 @@ pub fn Network.new(node_count: Int, links: [Link], demands: [Demand] = []) -> Ne
 // Counts the other nodes that a node is linked to.
 pub fn Network.neighbor_count(self, node: Int) -> Size {
   require 0 <= node < @node_count
+  claim result == degree(self, node)
 
-  Set.of(@neighbors[node]).count(neighbor => neighbor != node)
+  distinct = Set.of(@neighbors[node]).into_list()
+  prove every other in 0..@node_count { distinct.has(other) == is_linked(@links, node, other) }
+  proof count_listed(@node_count, distinct, other => other != node)
+  distinct.count(other => other != node)
 }
 
 internal fn check_node(node_count: Size, node: Int) fails Problem {
@@ -108,6 +113,11 @@ pub spec fn is_linked(links: [Link], a: Int, b: Int) -> Bool {
   any link in links {
     (link.from == a and link.to == b) or (link.from == b and link.to == a)
   }
+}
+
+// The other nodes that a node is linked to, counted from the links themselves.
+pub spec fn degree(network: Network, node: Int) -> Int {
+  count_nodes(network.node_count, other => other != node and is_linked(network.links, node, other))
 }
 
 spec fn links_fit(node_count: Int, links: [Link]) -> Bool {

@@ -29,6 +29,30 @@ fn reachable(network: Network, is_up: [Bool], start: Int) -> List<Int> {
   found
 }
 
+// Looks through all the links for each of the other nodes.
+pub fn direct_degree(network: Network, node: Int) -> Int {
+  List.filled_by(network.node_count, other => other).count(other => {
+    other != node
+      and (network.links.has(Link { from: node, to: other })
+        or network.links.has(Link { from: other, to: node }))
+  })
+}
+
+// Takes out the node with the lowest number, again and again, with no sort.
+pub fn direct_ranking(numbers: [F64]) -> List<Int> {
+  var left = List.filled_by(numbers.size, node => node), order = List<Int>()
+  while not left.is_empty() {
+    var lowest = 0
+    for at, node in left {
+      if numbers[node] < numbers[left[lowest]] { lowest = at }
+    }
+
+    order.push(left.remove(lowest))
+  }
+
+  order
+}
+
 // Runs from no links to two for each node, and may have loops and repeated links.
 pub fn random_network(edit rng: random.Rng, node_count: Size) -> Network {
   var links = List<Link>(), demands = List<Demand>()
