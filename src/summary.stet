@@ -41,6 +41,9 @@ pub fn sharpest_drop(curves: [Curve], measure: Measure) -> Drop? {
   // No step loses more.
   claim every curve in curves { loses_at_most(curve, measure, result?.loss else 0) }
 
+  // Every earlier step loses less.
+  claim if result is some(drop) { is_first_to_lose(curves, measure, drop) }
+
   var sharpest: Drop? = none
   for index, curve in curves {
     for step in 1..curve.points.size {
@@ -112,4 +115,14 @@ spec fn is_drop(curves: [Curve], measure: Measure, drop: Drop) -> Bool {
 
 spec fn loses_at_most(curve: Curve, measure: Measure, most: Int) -> Bool {
   every step in 1..curve.points.size { loss_in(curve, step, measure) <= most }
+}
+
+// Whether the earlier curves, and the earlier steps of the drop's own, all lose less than it does.
+spec fn is_first_to_lose(curves: [Curve], measure: Measure, drop: Drop) -> Bool {
+  every index, curve in curves {
+    every step in 1..curve.points.size {
+      is_earlier = index < drop.curve or (index == drop.curve and step < drop.step)
+      not is_earlier or loss_in(curve, step, measure) < drop.loss
+    }
+  }
 }

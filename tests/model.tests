@@ -1,6 +1,6 @@
 // A slow, plain version of the package, written from the spec, and small networks to try it on.
 
-import crumble { Demand, Link, Network, Point }
+import crumble { Demand, Drop, Link, Measure, Network, Point }
 import random
 
 // Counts a point from nothing, by searching outward from each node that's up.
@@ -51,6 +51,31 @@ pub fn direct_ranking(numbers: [F64]) -> List<Int> {
   }
 
   order
+}
+
+// Counts one measure at the start of an order, and after each of its steps.
+pub fn direct_values(network: Network, order: [Int], measure: Measure) -> List<Int> {
+  List.filled_by(order.size + 1, step => {
+    point = direct_count(network, order[..step], [])
+    match measure {
+      :largest => point.largest
+      :pairs => point.pairs
+      :served => point.served
+    }
+  })
+}
+
+// Lists every step of every curve, and takes the first that has the largest loss.
+pub fn direct_drop(rows: [List<Int>]) -> Drop? {
+  var drops = List<Drop>()
+  for curve, row in rows {
+    for step in 1..row.size {
+      drops.push(Drop { curve, step, loss: row[step - 1] - row[step] })
+    }
+  }
+
+  most = try drops.map(drop => drop.loss).filter(loss => loss > 0).max()
+  drops.first_where(drop => drop.loss == most)
 }
 
 // Runs from no links to two for each node, and may have loops and repeated links.

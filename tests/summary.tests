@@ -2,7 +2,7 @@ import crumble {
   Demand, Drop, Measure, Network, Spread, random_orders, replay, sharpest_drop, summarize,
 }
 import random
-import ./model { chain, random_network }
+import ./model { chain, direct_drop, direct_values, random_network, random_nodes }
 
 test "a summary of two ways for a chain to fail" {
   // Their pairs are 10 6 3 1 0 0, and 10 6 1 0 0 0.
@@ -26,6 +26,19 @@ test "each measure has its own sharpest drop" {
 test "of drops that tie, the first is reported" {
   curves = [replay(chain(3), [0, 1, 2]), replay(chain(3), [2, 1])]
   expect sharpest_drop(curves, :largest) == Drop { curve: 0, step: 1, loss: 1 }
+}
+
+test "an earlier curve wins a tie, even if its step is later" {
+  curves = [replay(chain(3), [0, 2], protected: [0]), replay(chain(3), [0])]
+  expect sharpest_drop(curves, :pairs) == Drop { curve: 0, step: 2, loss: 2 }
+}
+
+test "the sharpest drop is the first of the largest losses" (seed: u32, measure: Measure) {
+  var rng = random.new(seed), orders = List<List<Int>>()
+  network = random_network(edit rng, rng.below(8))
+  for _ in 0..rng.below(5) { orders.push(random_nodes(edit rng, network.node_count)) }
+  expect sharpest_drop(orders.map(order => replay(network, order)), measure)
+    == direct_drop(orders.map(order => direct_values(network, order, measure)))
 }
 
 test "exactly half counts as half gone, and more doesn't" {
