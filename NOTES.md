@@ -8,9 +8,9 @@
 
 ## Rules that must always hold
 1. Every point on a curve is what I'd get by counting directly after those failures.
-2. Connected pairs never increase as more nodes fail.
+2. Connected pairs never increase as more nodes fail, and nor do the largest piece and the demand served.
 3. Each node that's chosen for protection gives the largest gain over my orders, given the ones already chosen.
-4. The gain that I'm told is the gain that I get, and protecting a node never makes things worse.
+4. The gain that I'm told is the gain that I get, and protecting a node never makes things worse, by any of the three measures.
 5. No step loses more than the one that's reported as the sharpest drop.
 6. Input that makes no sense is refused, and never turned into a plausible curve.
 

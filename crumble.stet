@@ -5,12 +5,12 @@ pub module
 part src/replay, src/orders, src/summary, src/protection, src/proofs/crumble
 
 import random
-import ./src/direct_count { flags, is_direct_count, pairs_from, pairs_over, up_after }
+import ./src/direct_count { flags, is_at_most, is_direct_count, pairs_from, pairs_over, up_after }
 import ./src/failures { are_nodes, check_order, is_order, mark, spared, step_back }
 import ./src/gains { add_gains }
 import ./src/network as networks { degree }
 import ./src/problem
-import ./src/proofs/routes { pairs_stay_connected }
+import ./src/proofs/routes { counts_stay_up }
 import ./src/survivors as surviving { Survivors, counts_are_direct }
 
 pub type Network = networks.Network

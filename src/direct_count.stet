@@ -66,6 +66,11 @@ pub spec fn is_direct_count(network: Network, is_up: [Bool], point: Point) -> Bo
     and point.served == served_demand(network, is_up)
 }
 
+// Whether the first point has no more of any measure than the second.
+pub spec fn is_at_most(low: Point, high: Point) -> Bool {
+  low.largest <= high.largest and low.pairs <= high.pairs and low.served <= high.served
+}
+
 // The connected pairs at one point of an order, and at every later one, added up.
 pub spec fn pairs_from(network: Network, order: [Int], is_protected: [Bool], step: Int) -> Int {
   decreases order.size + 1 - step

@@ -4,6 +4,11 @@ part of crumble
 
 // Point k is the state after the first k steps of an order, so point 0 is the whole network.
 pub type Curve { pub readonly points: List<Point> } where points.size > 0
+  // Connected pairs never increase as more nodes fail, and nor do the other measures.
+  claim never_increase(@points)
+  claim every point in @points {
+    point.largest >= 0 and point.pairs >= 0 and point.served >= 0
+  }
 
 // Fails the order's nodes, one in each step. An order may leave nodes out, but can't repeat one. A
 // protected node never fails, and its step passes with no change.
@@ -14,9 +19,6 @@ pub fn replay(network: Network, order: [Int], protected: [Int] = []) -> Curve fa
     is_counted_directly(network, order, flags(network, protected), result.points)
   }
 
-  // Connected pairs never increase as more nodes fail.
-  claim if succeeds { pairs_never_increase(result.points) }
-
   check_order(network.node_count, order)
   is_protected = mark(network.node_count, protected)
   trace_curve(network, order, is_protected)
@@ -25,9 +27,6 @@ pub fn replay(network: Network, order: [Int], protected: [Int] = []) -> Curve fa
 fn trace_curve(network: Network, order: [Int], is_protected: [Bool]) -> Curve {
   proved require is_order(network.node_count, order), is_protected.size == network.node_count
   claim is_counted_directly(network, order, is_protected, result.points)
-  claim pairs_never_increase(result.points) by {
-    direct_counts_decline(network, order, is_protected, result.points)
-  }
 
   var survivors = Survivors.of(network, spared(order, is_protected))
   proof counts_are_direct(network, survivors)
@@ -45,6 +44,7 @@ fn trace_curve(network: Network, order: [Int], is_protected: [Bool]) -> Curve {
     points[step] = survivors.point()
   }
 
+  proof direct_counts_decline(network, order, is_protected, points)
   Curve { points }
 }
 
@@ -61,8 +61,8 @@ spec fn is_counted_directly(
   }
 }
 
-spec fn pairs_never_increase(points: [Point]) -> Bool {
+spec fn never_increase(points: [Point]) -> Bool {
   every later in 0..points.size {
-    every earlier in 0..later { points[later].pairs <= points[earlier].pairs }
+    every earlier in 0..later { is_at_most(points[later], points[earlier]) }
   }
 }

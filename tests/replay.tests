@@ -1,4 +1,4 @@
-import crumble { Demand, Network, Point, replay }
+import crumble { Demand, Measure, Network, Point, replay }
 import random
 import ./model { chain, direct_count, links_of, random_network, random_nodes }
 
@@ -57,5 +57,22 @@ test "every point equals a direct count, and pairs never increase" (seed: u32) {
   for step, point in points {
     expect point == direct_count(network, order[..step], protected)
     expect step == 0 or point.pairs <= points[step - 1].pairs
+  }
+}
+
+test "no measure rises as nodes fail, or falls when another node is protected" (
+  seed: u32,
+  measure: Measure,
+) {
+  var rng = random.new(seed)
+  network = random_network(edit rng, rng.between(1, 30))
+  order = random_nodes(edit rng, network.node_count)
+  protected = copy random_nodes(edit rng, network.node_count).first_items(rng.below(3))
+  fewer = replay(network, order, protected)
+  more = replay(network, order, protected + [rng.below(network.node_count)])
+
+  for step in 0..=order.size {
+    expect 0 <= fewer.value(step, measure) <= more.value(step, measure)
+    expect step == 0 or fewer.value(step, measure) <= fewer.value(step - 1, measure)
   }
 }

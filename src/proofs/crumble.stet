@@ -9,20 +9,25 @@ proof fn direct_counts_decline(
   points: [Point],
 ) {
   require is_counted_directly(network, order, is_protected, points)
-  claim pairs_never_increase(points)
+  claim never_increase(points)
+  claim every point in points {
+    point.largest >= 0 and point.pairs >= 0 and point.served >= 0
+  }
 
   prove every later in 0..points.size {
-    every earlier in 0..later { points[later].pairs <= points[earlier].pairs }
+    every earlier in 0..later { is_at_most(points[later], points[earlier]) }
   } by {
-    pairs_stay_connected(
+    counts_stay_up(
       network,
       up_after(order[..later], is_protected),
       up_after(order[..earlier], is_protected),
+      points[later],
+      points[earlier],
     )
   }
 }
 
-// Protecting more nodes never leaves fewer pairs connected, at any point of any order.
+// Protecting more nodes never lowers any of the measures, at any point of any order.
 pub proof fn protection_never_hurts(
   network: Network,
   order: [Int],
@@ -34,13 +39,17 @@ pub proof fn protection_never_hurts(
     are_nodes(network.node_count, more),
     0 <= step <= order.size
   require every node in fewer { more.has(node) }
-  claim replay(network, order, fewer).points[step].pairs
-    <= replay(network, order, more).points[step].pairs
+  claim is_at_most(
+    replay(network, order, fewer).points[step],
+    replay(network, order, more).points[step],
+  )
 
-  pairs_stay_connected(
+  counts_stay_up(
     network,
     up_after(order[..step], flags(network, fewer)),
     up_after(order[..step], flags(network, more)),
+    replay(network, order, fewer).points[step],
+    replay(network, order, more).points[step],
   )
 }
 

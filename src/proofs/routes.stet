@@ -1,8 +1,11 @@
 // Facts about routes, and when pieces say exactly which nodes are connected.
 
-import ../direct_count { Route, connected_pairs, is_connected, leads }
+import ../direct_count {
+  Route, connected_pairs, is_at_most, is_connected, is_direct_count, leads, reach, served_demand,
+}
 import ../network { Link, Network, is_linked }
 import ../pieces { is_merged, pairs_within }
+import ../survivors { Point }
 
 // Whether the nodes of each piece can reach each other, and each node that's down is alone.
 pub spec fn hold_together(links: [Link], is_up: [Bool], piece_of: [Int]) -> Bool {
@@ -90,19 +93,30 @@ pub proof fn link_connects(links: [Link], is_up: [Bool], a: Int, near: Int, far:
   }
 }
 
-// Fewer failures leave at least as many pairs connected.
-pub proof fn pairs_stay_connected(network: Network, was_up: [Bool], is_up: [Bool]) {
-  spec links = network.links
+// Fewer failures leave at least as much of every measure.
+pub proof fn counts_stay_up(
+  network: Network,
+  was_up: [Bool],
+  is_up: [Bool],
+  was: Point,
+  now: Point,
+) {
+  spec (n, links) = (network.node_count, network.links)
 
   require is_no_worse(was_up, is_up)
+  require is_direct_count(network, was_up, was), is_direct_count(network, is_up, now)
 
-  claim connected_pairs(network, was_up) <= connected_pairs(network, is_up)
+  claim is_at_most(was, now)
 
-  prove every b in 0..network.node_count {
-    every a in 0..b {
+  prove every a in 0..n {
+    every b in 0..n {
       if is_connected(links, was_up, a, b) { is_connected(links, is_up, a, b) }
     }
   }
+
+  prove every node in 0..n { reach(network, was_up, node) <= reach(network, is_up, node) }
+  prove connected_pairs(network, was_up) <= connected_pairs(network, is_up)
+  prove served_demand(network, was_up) <= served_demand(network, is_up)
 }
 
 proof fn route_stays_in_piece(
