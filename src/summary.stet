@@ -72,7 +72,9 @@ pub fn summarize(curves: [Curve], measure: Measure) -> Summary fails Problem {
       total += value
     }
 
-    spreads.push(Spread { lowest, mean: F64(total) / F64(curves.size), highest })
+    // A total above 2^53 is rounded, which could put the mean just outside its values.
+    mean = (F64(total) / F64(curves.size)).clamp(F64(lowest), F64(highest))
+    spreads.push(Spread { lowest, mean, highest })
     totals.push(total)
   }
 
@@ -84,9 +86,10 @@ pub fn summarize(curves: [Curve], measure: Measure) -> Summary fails Problem {
   }
 }
 
+// Multiplies before it rounds, so that a measure which never falls keeps exactly 1.
 fn share_kept(totals: [i128]) -> F64? {
   if totals[0] == 0 { return none }
-  F64(totals.sum()) / (F64(totals[0]) * F64(totals.size))
+  F64(totals.sum()) / F64(totals[0] * totals.size)
 }
 
 // Compares exact totals, since rounding a mean could move the answer by a step.

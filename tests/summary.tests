@@ -58,6 +58,20 @@ test "the largest demands can be summarized" {
   expect summary.sharpest_drop?.loss == Int.max_value()
 }
 
+// Above 2^53, an F64 can't hold every whole number, so each of these has a sum that rounds.
+const awkward_amounts = [3_496_652_789_896_085, (1 << 53) + 1, (1 << 53) + 3]
+
+test "a measure that never falls keeps a share of exactly 1" {
+  network = Network(3, [], [Demand { from: 0, to: 0, amount: each(awkward_amounts) }])
+  expect summarize([replay(network, [1, 2])], :served).share_kept == 1.0
+}
+
+test "the mean of equal values is that value" {
+  amount = each(awkward_amounts)
+  network = Network(1, [], [Demand { from: 0, to: 0, amount }])
+  expect summarize(List.filled(3, replay(network, [])), :served).spreads[0].mean == F64(amount)
+}
+
 test "a summary needs curves of one length" {
   expect summarize([], :pairs) fails :no_curves
   expect summarize([replay(chain(3), [0]), replay(chain(3), [0, 1])], :pairs) fails :uneven_curves
