@@ -57,6 +57,16 @@ pub fn sharpest_drop(curves: [Curve], measure: Measure) -> Drop? {
 
 // The curves have to be equally long, since a short one says nothing about the later steps.
 pub fn summarize(curves: [Curve], measure: Measure) -> Summary fails Problem {
+  spec exact_totals = totals_of(curves, measure)
+
+  claim succeeds == (curves.size > 0 and are_equally_long(curves))
+  claim if succeeds {
+    result.spreads.size == curves[0].points.size
+      and every step, spread in result.spreads { is_spread(curves, step, measure, spread) }
+  }
+
+  claim if succeeds { is_share_kept(exact_totals, result.share_kept) }
+  claim if succeeds { is_half_life(exact_totals, result.half_life) }
   claim if succeeds { result.sharpest_drop == sharpest_drop(curves, measure) }
 
   first = curves.first() else fail :no_curves
@@ -64,20 +74,17 @@ pub fn summarize(curves: [Curve], measure: Measure) -> Summary fails Problem {
 
   var spreads = List<Spread>(), totals = List<i128>()
   for step in 0..first.points.size {
-    var lowest = first.value(step, measure), highest = lowest, total: i128 = 0
-    for curve in curves {
-      value = curve.value(step, measure)
-      lowest = min(lowest, value)
-      highest = max(highest, value)
-      total += value
+    invariant spreads.size == step and totals.size == step
+    invariant every at in 0..step {
+      totals[at] == total_at(curves, at, measure) and is_spread(curves, at, measure, spreads[at])
     }
 
-    // A total above 2^53 is rounded, which could put the mean just outside its values.
-    mean = (F64(total) / F64(curves.size)).clamp(F64(lowest), F64(highest))
-    spreads.push(Spread { lowest, mean, highest })
+    (spread, total) = spread_and_total(curves, step, measure)
+    spreads.push(spread)
     totals.push(total)
   }
 
+  prove totals == exact_totals
   Summary {
     spreads,
     share_kept: share_kept(totals),
@@ -86,27 +93,98 @@ pub fn summarize(curves: [Curve], measure: Measure) -> Summary fails Problem {
   }
 }
 
+fn spread_and_total(curves: [Curve], step: Int, measure: Measure) -> (Spread, i128) {
+  proved require curves.size > 0, every curve in curves { 0 <= step < curve.points.size }
+  claim result.1 == total_at(curves, step, measure) and is_spread(curves, step, measure, result.0)
+
+  var lowest = curves[0].value(step, measure), highest = lowest, total: i128 = 0
+  for at, curve in curves {
+    invariant total == total_at(curves[..at], step, measure)
+    invariant every it in curves[..at] { lowest <= value_at(it, step, measure) <= highest }
+    invariant any it in curves { value_at(it, step, measure) == lowest }
+    invariant any it in curves { value_at(it, step, measure) == highest }
+
+    value = curve.value(step, measure)
+    lowest = min(lowest, value)
+    highest = max(highest, value)
+    total += value
+  }
+
+  // A total above 2^53 is rounded, which could put the mean just outside its values.
+  mean = (F64(total) / F64(curves.size)).clamp(F64(lowest), F64(highest))
+  (Spread { lowest, mean, highest }, total)
+}
+
 // Multiplies before it rounds, so that a measure which never falls keeps exactly 1.
 fn share_kept(totals: [i128]) -> F64? {
+  proved require totals.size > 0
+  claim is_share_kept(totals, result)
+
   if totals[0] == 0 { return none }
   F64(totals.sum()) / F64(totals[0] * totals.size)
 }
 
 // Compares exact totals, since rounding a mean could move the answer by a step.
 fn half_life(totals: [i128]) -> Int? {
+  proved require totals.size > 0, totals[0] >= 0
+  claim is_half_life(totals, result)
+
   if totals[0] == 0 { return none }
   totals.find_where(total => total <= totals[0] / 2)
 }
 
-spec fn loss_in(curve: Curve, step: Int, measure: Measure) -> Int {
-  require 1 <= step < curve.points.size
-
-  (earlier, later) = (curve.points[step - 1], curve.points[step])
+spec fn value_at(curve: Curve, step: Int, measure: Measure) -> Int {
+  point = curve.points.get(step) else return 0
   match measure {
-    :largest => earlier.largest - later.largest
-    :pairs => earlier.pairs - later.pairs
-    :served => earlier.served - later.served
+    :largest => point.largest
+    :pairs => point.pairs
+    :served => point.served
   }
+}
+
+spec fn total_at(curves: [Curve], step: Int, measure: Measure) -> Int {
+  curves.sum(curve => value_at(curve, step, measure))
+}
+
+// For each point, the measure added up over the curves. That's its mean times the number of curves.
+spec fn totals_of(curves: [Curve], measure: Measure) -> [Int] {
+  first = curves.first() else return []
+  range_list(0, first.points.size).map(step => total_at(curves, step, measure))
+}
+
+spec fn are_equally_long(curves: [Curve]) -> Bool {
+  every curve in curves { curve.points.size == curves[0].points.size }
+}
+
+spec fn is_spread(curves: [Curve], step: Int, measure: Measure, spread: Spread) -> Bool {
+  mean = F64(total_at(curves, step, measure)) / F64(curves.size)
+  (every it in curves {
+    spread.lowest <= value_at(it, step, measure) <= spread.highest
+  })
+    and (any it in curves { value_at(it, step, measure) == spread.lowest })
+    and (any it in curves { value_at(it, step, measure) == spread.highest })
+    and identical(spread.mean, mean.clamp(F64(spread.lowest), F64(spread.highest)))
+}
+
+// The area under the curves, as a share of what it would be if nothing had been lost.
+spec fn is_share_kept(totals: [Int], share: F64?) -> Bool {
+  start = totals.first() else return false
+  kept = share else return start == 0
+  start != 0 and identical(kept, F64(totals.sum()) / F64(start * totals.size))
+}
+
+// Whether this is the first step at which no more than half is left.
+spec fn is_half_life(totals: [Int], half_life: Int?) -> Bool {
+  start = totals.first() else return false
+  step = half_life else return start == 0 or every total in totals { 2 * total > start }
+  start > 0
+    and 0 < step < totals.size
+    and 2 * totals[step] <= start
+    and every total in totals[..step] { 2 * total > start }
+}
+
+spec fn loss_in(curve: Curve, step: Int, measure: Measure) -> Int {
+  value_at(curve, step - 1, measure) - value_at(curve, step, measure)
 }
 
 spec fn is_drop(curves: [Curve], measure: Measure, drop: Drop) -> Bool {

@@ -1,6 +1,6 @@
 // A slow, plain version of the package, written from the spec, and small networks to try it on.
 
-import crumble { Demand, Drop, Link, Measure, Network, Point }
+import crumble { Demand, Drop, Link, Measure, Network, Point, Spread, Summary }
 import random
 
 // Counts a point from nothing, by searching outward from each node that's up.
@@ -76,6 +76,31 @@ pub fn direct_drop(rows: [List<Int>]) -> Drop? {
 
   most = try drops.map(drop => drop.loss).filter(loss => loss > 0).max()
   drops.first_where(drop => drop.loss == most)
+}
+
+// Takes a row of values for each curve. They have to be small enough for an F64 to add up exactly.
+pub fn direct_summary(rows: [List<Int>]) -> Summary {
+  columns = List.filled_by(rows[0].size, step => rows.map(row => row[step]))
+  spreads = columns.map(column => {
+    sorted = column.sorted()
+    Spread {
+      lowest: sorted[0],
+      mean: F64(sorted.sum()) / F64(sorted.size),
+      highest: sorted[sorted.size - 1],
+    }
+  })
+
+  start = columns[0].sum()
+  if start == 0 {
+    return Summary { spreads, share_kept: none, half_life: none, sharpest_drop: none }
+  }
+
+  Summary {
+    spreads,
+    share_kept: F64(rows.sum(row => row.sum())) / F64(rows.sum(row => row[0] * row.size)),
+    half_life: columns.find_where(column => start - column.sum() >= column.sum()),
+    sharpest_drop: direct_drop(rows),
+  }
 }
 
 // Runs from no links to two for each node, and may have loops and repeated links.

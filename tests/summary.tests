@@ -1,8 +1,8 @@
 import crumble {
-  Demand, Drop, Measure, Network, Spread, random_orders, replay, sharpest_drop, summarize,
+  Curve, Demand, Drop, Measure, Network, Spread, random_orders, replay, sharpest_drop, summarize,
 }
 import random
-import ./model { chain, direct_drop, direct_values, random_network, random_nodes }
+import ./model { chain, direct_drop, direct_summary, direct_values, random_network, random_nodes }
 
 test "a summary of two ways for a chain to fail" {
   // Their pairs are 10 6 3 1 0 0, and 10 6 1 0 0 0.
@@ -95,4 +95,41 @@ test "a summary agrees with its curves" (seed: u32, measure: Measure) {
       expect 0 <= loss <= (summary.sharpest_drop?.loss else 0)
     }
   }
+}
+
+// The curves may come from different networks, as when a planner compares designs.
+test "a summary is that of direct counts" (seed: u32, measure: Measure) {
+  var rng = random.new(seed), curves = List<Curve>(), rows = List<List<Int>>()
+  steps = rng.below(8)
+  for _ in 0..rng.between(1, 4) {
+    network = random_network(edit rng, steps + rng.below(4))
+    order = rng.sample(List.filled_by(network.node_count, node => node), steps)
+    curves.push(replay(network, order))
+    rows.push(direct_values(network, order, measure))
+  }
+
+  expect summarize(curves, measure) == direct_summary(rows)
+}
+
+test "rounding never puts a mean or the share kept out of range" (seed: u32) {
+  var rng = random.new(seed)
+  amount = rng.between(1, Int.max_value() >> rng.between(1, 20))
+  demands = [Demand { from: 0, to: 0, amount }, Demand { from: 1, to: 1, amount: rng.below(3) }]
+  network = Network(9, [], demands)
+  curves = random_orders(network, rng.between(1, 9), edit rng)
+    .map(order => replay(network, order, protected: [0]))
+  summary = summarize(curves, :served)
+
+  expect summary.share_kept is some(share) and 0.0 < share <= 1.0
+  expect summary.spreads.all(it => F64(it.lowest) <= it.mean <= F64(it.highest))
+}
+
+test "the half-life is exact, even where the mean is rounded" {
+  demands = [
+    Demand { from: 0, to: 0, amount: 1 << 60 },
+    Demand { from: 1, to: 1, amount: (1 << 60) + 1 },
+  ]
+  network = Network(2, [], demands)
+  expect summarize([replay(network, [0, 1])], :served).half_life == 2
+  expect summarize([replay(network, [1, 0])], :served).half_life == 1
 }
