@@ -74,6 +74,21 @@ pub proof fn no_pairs(n: Int, related: fn(Int, Int) -> Bool) {
   claim count_pairs(n, related) == 0
 }
 
+// No more pairs are related than there are pairs.
+proof fn pairs_at_most(n: Int, related: fn(Int, Int) -> Bool) {
+  require n >= 0
+  claim 0 <= 2 * count_pairs(n, related) <= n * (n - 1)
+
+  if n > 0 { pairs_at_most(n - 1, related) }
+}
+
+pub proof fn pairs_fit(n: Int, related: fn(Int, Int) -> Bool) {
+  require 0 <= n <= 1 << 32
+  claim 0 <= count_pairs(n, related) <= Int.max_value()
+
+  pairs_at_most(n, related)
+}
+
 // Relating each node of one group to each node of another adds the product of their sizes.
 pub proof fn pairs_across(
   n: Int,

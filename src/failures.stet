@@ -32,6 +32,7 @@ pub fn mark(node_count: Size, nodes: [Int]) -> List<Bool> fails Problem {
 
 // Returns the nodes that are still up after the whole order.
 pub fn spared(order: [Int], is_protected: [Bool]) -> List<Int> {
+  proved require are_nodes(is_protected.size, order)
   claim is_order(is_protected.size, result)
   claim every node in 0..is_protected.size {
     result.has(node) == (is_protected[node] or not order.has(node))

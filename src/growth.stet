@@ -25,12 +25,15 @@ pub fn Growth.new(take pieces: Pieces) -> Growth {
 
 // Returns the size of the node's piece in each step so far, added up.
 pub fn Growth.area(self, node: Int) -> i128 {
+  proved require 0 <= node < @pieces.piece_of.size
   claim result == @exact_area(node)
 
   @piece_area(@pieces.piece_of[node]) + @corrections[node]
 }
 
 fn Growth.piece_area(self, piece: Int) -> i128 {
+  proved require @pieces.piece_of.get(piece) == piece
+
   i128(@pieces.size_of(piece)) * @time - @shortfalls[piece]
 }
 

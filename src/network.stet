@@ -4,7 +4,7 @@ import ./counting { count_listed, count_nodes }
 import ./problem { Problem }
 
 // With more nodes than this, the number of pairs wouldn't fit in an Int.
-const max_nodes = 1 << 32
+pub const max_nodes = 1 << 32
 
 // Joins two nodes, in both directions.
 pub data Link { from: Int, to: Int }
@@ -22,6 +22,7 @@ pub type Network {
   // For each node, the demands that start or end there.
   internal readonly demands_at: List<List<Demand>>,
 }
+  claim @node_count <= max_nodes
   claim links_fit(@node_count, @links) and demands_fit(@node_count, @demands)
   claim @neighbors.size == @node_count and lists_neighbors(@links, @neighbors)
   claim @demands_at.size == @node_count and lists_demands(@demands, @demands_at)
@@ -86,6 +87,7 @@ fn check_demands(node_count: Size, demands: [Demand]) fails Problem {
 }
 
 fn index_links(node_count: Size, links: [Link]) -> List<List<Int>> {
+  proved require links_fit(node_count, links)
   claim result.size == node_count and lists_neighbors(links, result)
 
   var neighbors = List.filled(node_count, List<Int>())
@@ -98,6 +100,7 @@ fn index_links(node_count: Size, links: [Link]) -> List<List<Int>> {
 }
 
 fn index_demands(node_count: Size, demands: [Demand]) -> List<List<Demand>> {
+  proved require demands_fit(node_count, demands)
   claim result.size == node_count and lists_demands(demands, result)
 
   var demands_at = List.filled(node_count, List<Demand>())

@@ -4,7 +4,8 @@
 // it's relabeled, so all the merges together take O(n log n), and finding a node's piece is one
 // read.
 
-import ./counting { count_nodes, count_pairs, pairs_across }
+import ./counting { count_nodes, count_pairs, pairs_across, pairs_fit }
+import ./network { max_nodes }
 
 // A piece has the number of one of its members.
 pub type Pieces {
@@ -14,7 +15,7 @@ pub type Pieces {
   // The pairs of nodes that are in the same piece.
   pub readonly pairs: Int,
 }
-  claim @members.size == @piece_of.size
+  claim @members.size == @piece_of.size and @piece_of.size <= max_nodes
   claim every piece in @piece_of { 0 <= piece < @piece_of.size and @piece_of[piece] == piece }
   claim every piece, nodes in @members { lists_members(@piece_of, piece, nodes) }
   claim @pairs == pairs_within(@piece_of)
@@ -53,6 +54,7 @@ pub spec fn are_apart(piece_of: [Int], a: Int, b: Int) -> Bool {
 
 // Each node starts as a piece of its own.
 pub fn Pieces.new(node_count: Size) -> Pieces {
+  proved require node_count <= max_nodes
   claim result.piece_of == range_list(0, node_count)
 
   proof all_alone(node_count)
@@ -63,10 +65,16 @@ pub fn Pieces.new(node_count: Size) -> Pieces {
   }
 }
 
-pub fn Pieces.size_of(self, piece: Int) -> Size { @members[piece].size }
+pub fn Pieces.size_of(self, piece: Int) -> Size {
+  proved require 0 <= piece < @piece_of.size
+
+  @members[piece].size
+}
 
 // Returns the pieces that two nodes are in, the smaller one first, or none if they're in the same.
 pub fn Pieces.separating(self, a: Int, b: Int) -> (Int, Int)? {
+  proved require 0 <= a < @piece_of.size, 0 <= b < @piece_of.size
+
   (of_a, of_b) = (@piece_of[a], @piece_of[b])
   if of_a == of_b { return none }
   if @size_of(of_a) <= @size_of(of_b) { (of_a, of_b) } else { (of_b, of_a) }
@@ -89,6 +97,7 @@ pub fn Pieces.merge(edit self, small: Int, large: Int) {
 
   proof sizes_after_merge(was, @piece_of, small, large)
   proof pairs_after_merge(was, @piece_of, small, large)
+  proof pairs_fit(was.size, (a, b) => @piece_of.get(a) == @piece_of.get(b))
   @pairs += moved.size * @members[large].size
   @members[large].extend(moved)
 }

@@ -33,6 +33,9 @@ pub type Prospects {
 }
   claim @prospects.size == @growth.pieces.piece_of.size and @watchers.size == @prospects.size
   claim every prospect in @prospects { 0 <= prospect.anchor < @prospects.size }
+  claim every nodes in @watchers {
+    every node in nodes { 0 <= node < @prospects.size }
+  }
 
 // Each node starts out touching only the piece that it's in.
 pub fn Prospects.new(take pieces: Pieces) -> Prospects {
@@ -57,12 +60,14 @@ pub fn Prospects.new(take pieces: Pieces) -> Prospects {
 
 // Returns the pairs that a node would have connected in each step so far, added up.
 pub fn Prospects.gain(self, node: Int) -> i128 {
+  proved require 0 <= node < @size()
   claim result == @exact_gain(node)
 
   @prospects[node].gain(@growth)
 }
 
 fn Prospect.gain(self, growth: Growth) -> i128 {
+  proved require 0 <= @anchor < growth.pieces.piece_of.size
   claim result == @exact_gain(growth)
 
   i128(@watched_pairs) * growth.time + growth.area(@anchor) * @watched_nodes + @correction
@@ -70,6 +75,8 @@ fn Prospect.gain(self, growth: Growth) -> i128 {
 
 // Changes what a node would connect from now on, and leaves its gain so far as it is.
 fn Prospect.revise(edit self, growth: Growth, anchor: Int, watched_nodes: Int, watched_pairs: Int) {
+  proved require 0 <= @anchor < growth.pieces.piece_of.size,
+    0 <= anchor < growth.pieces.piece_of.size
   claim @anchor == anchor and @watched_nodes == watched_nodes and @watched_pairs == watched_pairs
   claim @exact_gain(growth) == (old self).exact_gain(growth)
 
@@ -92,6 +99,7 @@ pub fn Prospects.pass_step(edit self) {
 
 // Notes that a node touches the piece that its neighbor is in.
 pub fn Prospects.touch(edit self, node: Int, neighbor: Int) {
+  proved require 0 <= node < @size(), 0 <= neighbor < @size()
   claim identical(@growth, old @growth)
   claim every v in 0..@size() { @carries_on(old self, v) }
   claim every v in 0..@size() {
@@ -168,6 +176,7 @@ fn Prospects.release_watchers(edit self, piece: Int, is_up: [Bool], edit release
   }
 
   claim every v in 0..@size() { is_up[v] or @carries_on(old self, v) }
+  claim every v in released { (old released).has(v) or (0 <= v < @size() and not is_up[v]) }
   claim every v in 0..@size() {
     is_up[v] or released.has(v) == ((old released).has(v) or (old @watchers)[piece].has(v))
   }

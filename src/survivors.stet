@@ -67,6 +67,11 @@ pub fn Survivors.restore(edit self, network: Network, node: Int) {
   proof return_holds_together(network.links, was_up, @is_up, @pieces.piece_of, node)
   proof demand_after_return(network, was_up, @is_up, @pieces.piece_of, node)
   proof largest_after_return(network, was_up, @is_up, @pieces, node, @largest)
+  proof served_fits(network, was_up, @pieces.piece_of)
+  proof served_fits(network, @is_up, @pieces.piece_of)
+  prove every it in network.demands_at[node] { it.amount >= 0 }
+  prove network.demands_at[node].sum(it => if it.from == it.to { it.amount } else { 0 })
+    <= Int.max_value()
   @largest = max(@largest, 1)
   @served += network.demands_at[node].sum(it => if it.from == it.to { it.amount } else { 0 })
   for at, neighbor in network.neighbors[node] {
@@ -89,11 +94,13 @@ fn Survivors.connect(edit self, network: Network, a: Int, b: Int) {
 
   (small, large) = @pieces.separating(a, b) else return
   spec was = @pieces
-  @served += demand_between(network, @pieces, small, large)
+  joined = demand_between(network, @pieces, small, large)
   @pieces.merge(small, large)
   proof merge_holds_together(network.links, @is_up, was.piece_of, @pieces.piece_of, a, b)
   proof demand_after_merge(network, @is_up, was, @pieces.piece_of, small, large)
   proof largest_after_merge(@is_up, was, @pieces, small, large, @largest)
+  proof served_fits(network, @is_up, @pieces.piece_of)
+  @served += joined
   @largest = max(@largest, @pieces.size_of(large))
 }
 
@@ -109,7 +116,15 @@ fn demand_between(network: Network, pieces: Pieces, small: Int, large: Int) -> I
     invariant total == demand_into(network, pieces.members[small][..at], pieces.piece_of, large)
 
     proof demand_from_one_more(network, pieces.members[small][..at], node, pieces.piece_of, large)
-    for demand in network.demands_at[node] {
+    proof demand_into_fits(network, pieces.members[small][..at] + [node], pieces.piece_of, large)
+    spec before = total
+    for index, demand in network.demands_at[node] {
+      invariant total
+        == before + network.demands_at[node][..index].sum(
+          it => amount_from(it, node, pieces.piece_of, large)
+        )
+
+      proof amounts_from_grow(network, node, index + 1, pieces.piece_of, large)
       far_end = if demand.from == node { demand.to } else { demand.from }
       if pieces.piece_of[far_end] == large { total += demand.amount }
     }
