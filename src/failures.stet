@@ -82,3 +82,10 @@ pub proof fn step_back(order: [Int], is_protected: [Bool], step: Int) {
   claim earlier == later.with_item_at(order[step], true)
   claim if is_protected[order[step]] { earlier == later }
 }
+
+pub proof fn order_is_short(node_count: Int, order: [Int]) {
+  require node_count >= 0, is_order(node_count, order)
+  claim order.size <= node_count
+
+  pigeonhole_in_range(order, node => node, 0, node_count)
+}

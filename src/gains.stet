@@ -4,8 +4,8 @@ part proofs/gains
 
 import ./counting { pairs_add }
 import ./direct_count { connected_pairs, is_connected, pairs_from, up_after }
-import ./failures { is_order, spared }
-import ./network { Link, Network, is_linked }
+import ./failures { is_order, order_is_short, spared }
+import ./network { Link, Network, is_linked, max_nodes }
 import ./pieces { is_merged }
 import ./proofs/routes {
   are_exact, hold_links, hold_together, link_connects, merge_holds_together, only_merges,
@@ -24,12 +24,14 @@ pub fn add_gains(network: Network, order: [Int], is_protected: [Bool], edit tota
     totals[v] == (old totals)[v] + gain_from(network, order, is_protected, v, 0)
   }
 
+  proof order_is_short(n, order)
   survivors = Survivors.of(network, spared(order, is_protected))
   var is_up = copy survivors.is_up, prospects = Prospects(survivors.into_pieces())
   touch_survivors(network, is_up, edit prospects)
 
   for step, node in reverse order {
     invariant is_up == up_after(order[..step], is_protected) and totals.size == n
+    invariant prospects.growth.time == order.size - step
 
     // The pieces are the network's, and each node that's down touches just those that it borders.
     invariant is_current(network, is_up, prospects)
@@ -80,8 +82,9 @@ fn touch_survivors(network: Network, is_up: [Bool], edit prospects: Prospects) {
 
 // Credits each node that's down with what its return would connect at this point.
 fn pass_step(network: Network, is_up: [Bool], edit prospects: Prospects) {
-  proved require is_current(network, is_up, prospects)
+  proved require is_current(network, is_up, prospects), prospects.growth.time < max_nodes
   claim is_current(network, is_up, prospects)
+    and prospects.growth.time == old prospects.growth.time + 1
   claim every v in 0..is_up.size {
     is_up[v]
       or prospects.exact_gain(v) == (old prospects).exact_gain(v) + gain_now(network, is_up, v)

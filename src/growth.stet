@@ -1,5 +1,6 @@
 // Pieces that also know their past: for each node, the size of its piece added up over time.
 
+import ./network { max_nodes }
 import ./pieces { Pieces, are_apart, is_merged, piece_size, sizes_after_merge }
 
 // A piece that grew by k at time t has been k short of its present size for t steps. Keeping that
@@ -14,6 +15,12 @@ pub type Growth {
   corrections: List<i128>,
 }
   claim @shortfalls.size == @pieces.piece_of.size and @corrections.size == @pieces.piece_of.size
+  // These keep every sum far inside an i128. An order has at most one step for each node.
+  claim 0 <= @time <= max_nodes
+  claim every piece in @pieces.piece_of {
+    0 <= @shortfalls[piece] <= piece_size(@pieces.piece_of, piece) * @time
+  }
+  claim every node in 0..@pieces.piece_of.size { 0 <= @exact_area(node) <= max_nodes * @time }
 
 pub fn Growth.new(take pieces: Pieces) -> Growth {
   claim result.pieces.piece_of == pieces.piece_of and result.time == 0
@@ -33,11 +40,14 @@ pub fn Growth.area(self, node: Int) -> i128 {
 
 fn Growth.piece_area(self, piece: Int) -> i128 {
   proved require @pieces.piece_of.get(piece) == piece
+  claim result == piece_size(@pieces.piece_of, piece) * @time - @shortfalls[piece]
+  claim 0 <= result <= max_nodes * max_nodes
 
   i128(@pieces.size_of(piece)) * @time - @shortfalls[piece]
 }
 
 pub fn Growth.pass_step(edit self) {
+  proved require @time < max_nodes
   claim identical(@pieces, old @pieces) and @time == old @time + 1
   claim every node, piece in @pieces.piece_of {
     @exact_area(node) == (old self).exact_area(node) + piece_size(@pieces.piece_of, piece)

@@ -10,9 +10,13 @@
 
 part proofs/prospects
 
-import ./counting { count_nodes, count_pairs, no_pairs, pairs_across, same_pairs }
+import ./counting { count_nodes, count_pairs, no_pairs, pairs_across, pairs_fit, same_pairs }
 import ./growth { Growth }
+import ./network { max_nodes }
 import ./pieces { Pieces, are_apart, is_merged, piece_size }
+
+// No gain over one order comes near this, and it leaves room in an i128 to add a few up.
+pub const max_gain: i128 = 1 << 100
 
 type Prospect {
   // A node in the largest piece that it touches.
@@ -39,7 +43,7 @@ pub type Prospects {
 
 // Each node starts out touching only the piece that it's in.
 pub fn Prospects.new(take pieces: Pieces) -> Prospects {
-  claim result.piece_of() == pieces.piece_of
+  claim result.piece_of() == pieces.piece_of and result.growth.time == 0
   claim every v in 0..result.size() { result.tracks(v) and result.exact_gain(v) == 0 } by {
     nothing_watched(result, v)
   }
@@ -60,14 +64,15 @@ pub fn Prospects.new(take pieces: Pieces) -> Prospects {
 
 // Returns the pairs that a node would have connected in each step so far, added up.
 pub fn Prospects.gain(self, node: Int) -> i128 {
-  proved require 0 <= node < @size()
-  claim result == @exact_gain(node)
+  proved require @tracks(node)
+  claim result == @exact_gain(node) and 0 <= result <= max_gain
 
+  proof tracked_fits(self, node)
   @prospects[node].gain(@growth)
 }
 
 fn Prospect.gain(self, growth: Growth) -> i128 {
-  proved require 0 <= @anchor < growth.pieces.piece_of.size
+  proved require @fits(growth)
   claim result == @exact_gain(growth)
 
   i128(@watched_pairs) * growth.time + growth.area(@anchor) * @watched_nodes + @correction
@@ -75,17 +80,19 @@ fn Prospect.gain(self, growth: Growth) -> i128 {
 
 // Changes what a node would connect from now on, and leaves its gain so far as it is.
 fn Prospect.revise(edit self, growth: Growth, anchor: Int, watched_nodes: Int, watched_pairs: Int) {
-  proved require 0 <= @anchor < growth.pieces.piece_of.size,
-    0 <= anchor < growth.pieces.piece_of.size
+  proved require @fits(growth), 0 <= anchor < growth.pieces.piece_of.size
+  proved require counts_fit(watched_nodes, watched_pairs)
   claim @anchor == anchor and @watched_nodes == watched_nodes and @watched_pairs == watched_pairs
   claim @exact_gain(growth) == (old self).exact_gain(growth)
 
   revised = Prospect { anchor, watched_nodes, watched_pairs }
+  proof uncorrected_fits(revised, growth)
   self = Prospect { ..revised, correction: @gain(growth) - revised.gain(growth) }
 }
 
 pub fn Prospects.pass_step(edit self) {
-  claim @piece_of() == old @piece_of()
+  proved require @growth.time < max_nodes
+  claim @piece_of() == old @piece_of() and @growth.time == old @growth.time + 1
   claim every v in 0..@size() {
     every x in 0..@size() { @touches(v, x) == (old self).touches(v, x) }
   }
@@ -99,7 +106,7 @@ pub fn Prospects.pass_step(edit self) {
 
 // Notes that a node touches the piece that its neighbor is in.
 pub fn Prospects.touch(edit self, node: Int, neighbor: Int) {
-  proved require 0 <= node < @size(), 0 <= neighbor < @size()
+  proved require @tracks(node), 0 <= neighbor < @size()
   claim identical(@growth, old @growth)
   claim every v in 0..@size() { @carries_on(old self, v) }
   claim every v in 0..@size() {
@@ -115,6 +122,8 @@ pub fn Prospects.touch(edit self, node: Int, neighbor: Int) {
   (small, large) = pieces.separating(neighbor, prospect.anchor) else return
   if @watchers[pieces.piece_of[neighbor]].has(node) { return }
 
+  proof tracked_fits(was, node)
+  proof one_more_fits(was, node, small)
   @watchers[small].add(node)
   size = pieces.size_of(small)
   pairs = prospect.watched_pairs + prospect.watched_nodes * size
@@ -126,8 +135,8 @@ pub fn Prospects.touch(edit self, node: Int, neighbor: Int) {
 
 // Merges two pieces. From then on, only the nodes that are down have their gains kept.
 pub fn Prospects.merge(edit self, small: Int, large: Int, is_up: [Bool]) {
-  proved require are_apart(@piece_of(), small, large), is_up.size == @size()
-  claim is_merged(old @piece_of(), @piece_of(), small, large)
+  proved require are_apart(@piece_of(), small, large), @tracks_down(is_up)
+  claim is_merged(old @piece_of(), @piece_of(), small, large) and @growth.time == old @growth.time
   claim every v in 0..@size() { is_up[v] or @carries_on(old self, v) }
   claim every v in 0..@size() {
     every x in 0..@size() {
@@ -152,6 +161,7 @@ pub fn Prospects.merge(edit self, small: Int, large: Int, is_up: [Bool]) {
   }
 
   for at, node in released {
+    invariant identical(@growth, merged.growth) and @tracks_down(is_up)
     invariant every v in 0..@size() {
       every x in 0..@size() {
         @touches(v, x)
@@ -165,7 +175,7 @@ pub fn Prospects.merge(edit self, small: Int, large: Int, is_up: [Bool]) {
 
 // Has the nodes that watch a piece forget it, and lists those that are down.
 fn Prospects.release_watchers(edit self, piece: Int, is_up: [Bool], edit released: List<Int>) {
-  proved require 0 <= piece < @size(), is_up.size == @size()
+  proved require 0 <= piece < @size(), @tracks_down(is_up)
   claim identical(@growth, old @growth)
   claim every other in 0..@size() {
     other == piece or identical(@watchers[other], (old @watchers)[other])
@@ -195,6 +205,8 @@ fn Prospects.release_watchers(edit self, piece: Int, is_up: [Bool], edit release
     }
 
     if is_up[node] { continue }
+    proof tracked_fits(was, node)
+    proof one_fewer_fits(was, node, piece)
     edit prospect = @prospects[node]
     nodes = prospect.watched_nodes - size
     prospect.revise(@growth, prospect.anchor, nodes, prospect.watched_pairs - nodes * size)

@@ -13,14 +13,11 @@ spec fn borders(links: [Link], known: [Bool], piece_of: [Int], v: Int, x: Int) -
 // Whether each node that's down touches just the pieces that it borders. The known nodes are those
 // whose neighbors have been told that they're up.
 spec fn knows_borders(links: [Link], is_up: [Bool], known: [Bool], prospects: Prospects) -> Bool {
-  is_up.size == prospects.size()
-    and known.size == is_up.size
-    and (every v in 0..is_up.size { is_up[v] or prospects.tracks(v) })
-    and every v in 0..is_up.size {
-      every x in 0..is_up.size {
-        is_up[v] or prospects.touches(v, x) == borders(links, known, prospects.piece_of(), v, x)
-      }
+  prospects.tracks_down(is_up) and known.size == is_up.size and every v in 0..is_up.size {
+    every x in 0..is_up.size {
+      is_up[v] or prospects.touches(v, x) == borders(links, known, prospects.piece_of(), v, x)
     }
+  }
 }
 
 spec fn is_current(network: Network, is_up: [Bool], prospects: Prospects) -> Bool {
@@ -30,7 +27,8 @@ spec fn is_current(network: Network, is_up: [Bool], prospects: Prospects) -> Boo
 }
 
 spec fn keeps_gains(is_up: [Bool], was: Prospects, now: Prospects) -> Bool {
-  every v in 0..is_up.size { is_up[v] or now.exact_gain(v) == was.exact_gain(v) }
+  now.growth.time == was.growth.time
+    and every v in 0..is_up.size { is_up[v] or now.exact_gain(v) == was.exact_gain(v) }
 }
 
 // The pairs that a node would connect if it came back now.

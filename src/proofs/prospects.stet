@@ -56,13 +56,19 @@ pub spec fn is_apart(piece_of: [Int], group: [Bool], a: Int, b: Int) -> Bool {
   group.get(a) == true and group.get(b) == true and piece_of.get(a) != piece_of.get(b)
 }
 
-// Whether a node's prospect has the true counts for the pieces that it watches.
+// Whether a node's prospect has the true counts for the pieces that it watches, and has gained no
+// more than an Int's worth of pairs in each step.
 pub spec fn Prospects.tracks(self, v: Int) -> Bool {
   opaque
   @prospects.get(v) is some(prospect)
     and not @watches(v, prospect.anchor)
     and prospect.watched_nodes == group_size(@watched(v))
     and prospect.watched_pairs == pairs_apart(@piece_of(), @watched(v))
+    and 0 <= prospect.exact_gain(@growth) <= Int.max_value() * @growth.time
+}
+
+pub spec fn Prospects.tracks_down(self, is_up: [Bool]) -> Bool {
+  is_up.size == @size() and every v in 0..is_up.size { is_up[v] or @tracks(v) }
 }
 
 // Whether a node that was tracked still is, with the same gain.
@@ -106,6 +112,7 @@ proof fn group_gains_piece(piece_of: [Int], was: [Bool], now: [Bool], piece: Int
 proof fn nothing_watched(all: Prospects, v: Int) {
   require 0 <= v < all.size(), every watchers in all.watchers { not watchers.has(v) }
   require all.prospects[v].watched_nodes == 0, all.prospects[v].watched_pairs == 0
+  require all.prospects[v].correction == 0
   claim all.tracks(v)
 
   (piece_of, watched) = (all.piece_of(), all.watched(v))
@@ -191,6 +198,8 @@ proof fn gain_after_step(was: Prospects, now: Prospects, v: Int) {
   claim now.has_gained(was, v)
 
   if was.tracks(v) {
+    (piece_of, touched) = (was.piece_of(), was.touched(v))
+    pairs_fit(piece_of.size, (a, b) => is_apart(piece_of, touched, a, b))
     group_gains_piece(
       was.piece_of(),
       was.watched(v),
@@ -198,4 +207,80 @@ proof fn gain_after_step(was: Prospects, now: Prospects, v: Int) {
       was.piece_of()[was.prospects[v].anchor],
     )
   }
+}
+
+// The rest says why a prospect's arithmetic doesn't overflow.
+
+spec fn counts_fit(nodes: Int, pairs: Int) -> Bool {
+  0 <= nodes <= max_nodes and 0 <= pairs <= Int.max_value()
+}
+
+spec fn Prospect.fits(self, growth: Growth) -> Bool {
+  0 <= @anchor < growth.pieces.piece_of.size
+    and counts_fit(@watched_nodes, @watched_pairs)
+    and 0 <= @exact_gain(growth) <= max_gain
+}
+
+proof fn group_fits(piece_of: [Int], group: [Bool]) {
+  require group.size == piece_of.size, piece_of.size <= max_nodes
+  claim counts_fit(group_size(group), pairs_apart(piece_of, group))
+
+  pairs_fit(piece_of.size, (a, b) => is_apart(piece_of, group, a, b))
+}
+
+proof fn tracked_fits(all: Prospects, v: Int) {
+  require all.tracks(v)
+  claim 0 <= v < all.size() and all.prospects[v].fits(all.growth)
+
+  group_fits(all.piece_of(), all.watched(v))
+}
+
+proof fn uncorrected_fits(prospect: Prospect, growth: Growth) {
+  require 0 <= prospect.anchor < growth.pieces.piece_of.size, prospect.correction == 0
+  require counts_fit(prospect.watched_nodes, prospect.watched_pairs)
+  claim prospect.fits(growth)
+}
+
+// The group with a whole piece put in, or taken out.
+spec fn with_piece(piece_of: [Int], group: [Bool], piece: Int, is_in: Bool) -> [Bool] {
+  opaque
+
+  require group.size == piece_of.size
+  claim result.size == piece_of.size
+  claim every x, flag in result {
+    flag == if piece_of[x] == piece { is_in } else { group[x] }
+  }
+
+  range_list(0, piece_of.size).map(x => if piece_of[x] == piece { is_in } else { group[x] })
+}
+
+proof fn one_more_fits(all: Prospects, v: Int, piece: Int) {
+  spec (prospect, size) = (all.prospects[v], piece_size(all.piece_of(), piece))
+
+  require 0 <= v < all.size(),
+    all.tracks(v),
+    0 <= piece < all.size(),
+    not all.watchers[piece].has(v)
+
+  claim counts_fit(
+    prospect.watched_nodes + size,
+    prospect.watched_pairs + prospect.watched_nodes * size,
+  )
+
+  more = with_piece(all.piece_of(), all.watched(v), piece, true)
+  group_gains_piece(all.piece_of(), all.watched(v), more, piece)
+  group_fits(all.piece_of(), more)
+}
+
+proof fn one_fewer_fits(all: Prospects, v: Int, piece: Int) {
+  spec (prospect, size) = (all.prospects[v], piece_size(all.piece_of(), piece))
+  spec nodes = prospect.watched_nodes - size
+
+  require 0 <= v < all.size(), all.tracks(v), 0 <= piece < all.size(), all.watchers[piece].has(v)
+
+  claim counts_fit(nodes, prospect.watched_pairs - nodes * size)
+
+  fewer = with_piece(all.piece_of(), all.watched(v), piece, false)
+  group_gains_piece(all.piece_of(), fewer, all.watched(v), piece)
+  group_fits(all.piece_of(), fewer)
 }
