@@ -2,15 +2,18 @@
 
 pub module
 
+must only panic explicitly
+must terminate
+
 part src/replay, src/orders, src/summary, src/protection, src/proofs/crumble
 
 import random
 import ./src/direct_count { flags, is_at_most, is_direct_count, pairs_from, pairs_over, up_after }
-import ./src/failures { are_nodes, check_order, is_order, mark, spared, step_back }
+import ./src/failures { are_nodes, check_order, is_order, mark, order_is_short, spared, step_back }
 import ./src/gains { add_gains }
 import ./src/network as networks { degree }
 import ./src/problem
-import ./src/proofs/routes { counts_stay_up }
+import ./src/proofs/routes { counts_stay_up, pairs_from_fits }
 import ./src/survivors as surviving { Survivors, counts_are_direct }
 
 pub type Network = networks.Network
@@ -18,3 +21,7 @@ pub type Link = networks.Link
 pub type Demand = networks.Demand
 pub type Problem = problem.Problem
 pub type Point = surviving.Point
+
+// A total over fewer than 2^63 points fits in an i128. No 64-bit machine has room for more, but the
+// prover can't know that, so this is the one panic that's left.
+fn more_than_memory_holds() -> never { panic("the input has 2^63 points or more") }

@@ -19,6 +19,7 @@ pub fn add_gains(network: Network, order: [Int], is_protected: [Bool], edit tota
   spec n = network.node_count
 
   proved require is_order(n, order), is_protected.size == n, totals.size == n
+  proved require every total in totals { -(1 << 126) <= total <= 1 << 126 }
   claim totals.size == n
   claim every v in 0..n {
     totals[v] == (old totals)[v] + gain_from(network, order, is_protected, v, 0)
@@ -32,6 +33,7 @@ pub fn add_gains(network: Network, order: [Int], is_protected: [Bool], edit tota
   for step, node in reverse order {
     invariant is_up == up_after(order[..step], is_protected) and totals.size == n
     invariant prospects.growth.time == order.size - step
+    invariant every v in 0..n { is_up[v] or totals[v] == (old totals)[v] }
 
     // The pieces are the network's, and each node that's down touches just those that it borders.
     invariant is_current(network, is_up, prospects)
@@ -44,6 +46,7 @@ pub fn add_gains(network: Network, order: [Int], is_protected: [Bool], edit tota
 
     pass_step(network, is_up, edit prospects)
     if is_protected[node] { continue }
+    prove not is_up[node] and -(1 << 126) <= totals[node] <= 1 << 126
     totals[node] += prospects.gain(node)
     restore(network, node, edit is_up, edit prospects)
   }

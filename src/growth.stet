@@ -47,7 +47,7 @@ fn Growth.piece_area(self, piece: Int) -> i128 {
 }
 
 pub fn Growth.pass_step(edit self) {
-  proved require @time < max_nodes
+  require @time < max_nodes
   claim identical(@pieces, old @pieces) and @time == old @time + 1
   claim every node, piece in @pieces.piece_of {
     @exact_area(node) == (old self).exact_area(node) + piece_size(@pieces.piece_of, piece)

@@ -38,6 +38,8 @@ pub fn Network.new(node_count: Int, links: [Link], demands: [Demand] = []) -> Ne
     result.node_count == node_count and result.links == links and result.demands == demands
   }
 
+  claim never panics
+
   if not 0 <= node_count <= max_nodes { fail :bad_node_count(node_count) }
   check_links(node_count, links)
   check_demands(node_count, demands)
@@ -54,6 +56,7 @@ pub fn Network.new(node_count: Int, links: [Link], demands: [Demand] = []) -> Ne
 pub fn Network.neighbor_count(self, node: Int) -> Size {
   require 0 <= node < @node_count
   claim result == degree(self, node)
+  claim never panics
 
   distinct = Set.of(@neighbors[node]).into_list()
   prove every other in 0..@node_count { distinct.has(other) == is_linked(@links, node, other) }

@@ -6,6 +6,7 @@ part of crumble
 pub fn random_orders(network: Network, count: Size, edit rng: random.Rng) -> List<List<Int>> {
   claim result.size == count
   claim every order in result { is_full_order(network, order) }
+  claim never panics
 
   var orders = List<List<Int>>()
   for _ in 0..count {
@@ -26,6 +27,8 @@ pub fn order_by(network: Network, numbers: [F64]) -> List<Int> fails Problem {
     is_ranked(result, (a, b) => numbers[a] < numbers[b] or (numbers[a] == numbers[b] and a < b))
   }
 
+  claim never panics
+
   if numbers.size != network.node_count { fail :wrong_number_count(numbers.size) }
   if numbers.find_where(number => number.is_nan()) is some(node) { fail :not_a_number(node) }
   all_nodes(network).sorted_by(node => numbers[node])
@@ -39,6 +42,8 @@ pub fn hubs_first(network: Network) -> List<Int> {
     (of_a, of_b) = (degree(network, a), degree(network, b))
     of_a > of_b or (of_a == of_b and a < b)
   })
+
+  claim never panics
 
   counts = List.filled_by(network.node_count, node => network.neighbor_count(node))
   all_nodes(network).sorted_by(node => -counts[node])

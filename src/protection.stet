@@ -13,11 +13,19 @@ pub fn total_pairs(network: Network, orders: [List<Int>], protected: [Int] = [])
     result == pairs_over(network, orders, flags(network, protected))
   }
 
+  claim never panics except [more_than_memory_holds]
+  claim before more_than_memory_holds() { points_in(orders) > Int.max_value() }
+
   check_orders(network, orders)
   is_protected = mark(network.node_count, protected)
   prove is_protected == flags(network, protected)
   var total: i128 = 0
-  for order in orders {
+  for at, order in orders {
+    invariant total == pairs_over(network, orders[..at], is_protected)
+
+    proof pairs_over_fits(network, orders, is_protected, at)
+    proof pairs_from_fits(network, order, is_protected, 0)
+    proof order_is_short(network.node_count, order)
     points = trace_curve(network, order, is_protected).points
     proof points_add_up(network, order, is_protected, points, 0)
     total += points.sum(point => i128(point.pairs))
@@ -55,6 +63,9 @@ pub fn protect(
   // No pick is wasted on a node that's protected already.
   claim if succeeds { are_new(protected, result) }
 
+  claim never panics except [more_than_memory_holds]
+  claim before more_than_memory_holds() { points_in(orders) > Int.max_value() }
+
   check_orders(network, orders)
   var is_protected = mark(network.node_count, protected), picks = List<Pick>()
   while picks.size < count {
@@ -72,14 +83,16 @@ pub fn protect(
 
 fn check_orders(network: Network, orders: [List<Int>]) fails Problem {
   claim succeeds == every order in orders { is_order(network.node_count, order) }
+  claim if succeeds { points_in(orders) <= Int.max_value() }
 
   for order in orders { check_order(network.node_count, order) }
+  if orders.sum(order => i128(order.size + 1)) > Int.max_value() { more_than_memory_holds() }
 }
 
 // Every gain is worked out afresh, since protecting one node can raise another's as well as lower
 // it.
 fn best_pick(network: Network, orders: [List<Int>], is_protected: [Bool]) -> Pick? {
-  proved require is_protected.size == network.node_count
+  proved require is_protected.size == network.node_count, points_in(orders) <= Int.max_value()
   proved require every order in orders { is_order(network.node_count, order) }
   claim if result is some(pick) {
     is_best(network, orders, is_protected, pick)
@@ -91,6 +104,11 @@ fn best_pick(network: Network, orders: [List<Int>], is_protected: [Bool]) -> Pic
   for at, order in orders {
     invariant every node, gain in gains {
       gain == gain_over(network, orders[..at], is_protected, node)
+    }
+
+    prove every node, gain in gains { -(1 << 126) <= gain <= 1 << 126 } by {
+      pairs_over_fits(network, orders, is_protected, at)
+      pairs_over_fits(network, orders, is_protected.with_item_at(node, true), at)
     }
 
     add_gains(network, order, is_protected, edit gains)
@@ -114,6 +132,9 @@ spec fn is_valid_input(network: Network, orders: [List<Int>], protected: [Int]) 
   are_nodes(network.node_count, protected)
     and every order in orders { is_order(network.node_count, order) }
 }
+
+// The points on the curves of all the orders.
+spec fn points_in(orders: [List<Int>]) -> Int { orders.sum(order => order.size + 1) }
 
 // For each node, whether it was protected from the start or has been picked.
 spec fn with_picks(network: Network, protected: [Int], picks: [Pick]) -> [Bool] {

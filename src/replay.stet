@@ -19,6 +19,8 @@ pub fn replay(network: Network, order: [Int], protected: [Int] = []) -> Curve fa
     is_counted_directly(network, order, flags(network, protected), result.points)
   }
 
+  claim never panics
+
   check_order(network.node_count, order)
   is_protected = mark(network.node_count, protected)
   trace_curve(network, order, is_protected)

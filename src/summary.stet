@@ -44,6 +44,8 @@ pub fn sharpest_drop(curves: [Curve], measure: Measure) -> Drop? {
   // Every earlier step loses less.
   claim if result is some(drop) { is_first_to_lose(curves, measure, drop) }
 
+  claim never panics
+
   var sharpest: Drop? = none
   for index, curve in curves {
     for step in 1..curve.points.size {
@@ -68,9 +70,12 @@ pub fn summarize(curves: [Curve], measure: Measure) -> Summary fails Problem {
   claim if succeeds { is_share_kept(exact_totals, result.share_kept) }
   claim if succeeds { is_half_life(exact_totals, result.half_life) }
   claim if succeeds { result.sharpest_drop == sharpest_drop(curves, measure) }
+  claim never panics except [more_than_memory_holds]
+  claim before more_than_memory_holds() { curves.size * curves[0].points.size > Int.max_value() }
 
   first = curves.first() else fail :no_curves
   if curves.any(curve => curve.points.size != first.points.size) { fail :uneven_curves }
+  if i128(curves.size) * first.points.size > Int.max_value() { more_than_memory_holds() }
 
   var spreads = List<Spread>(), totals = List<i128>()
   for step in 0..first.points.size {
@@ -85,6 +90,11 @@ pub fn summarize(curves: [Curve], measure: Measure) -> Summary fails Problem {
   }
 
   prove totals == exact_totals
+  prove every step, total in totals { 0 <= total <= Int.max_value() * curves.size } by {
+    sum_bounds(curves, curve => value_at(curve, step, measure), 0, Int.max_value())
+  }
+
+  proof totals_fit(totals, curves.size)
   Summary {
     spreads,
     share_kept: share_kept(totals),
@@ -117,7 +127,8 @@ fn spread_and_total(curves: [Curve], step: Int, measure: Measure) -> (Spread, i1
 
 // Multiplies before it rounds, so that a measure which never falls keeps exactly 1.
 fn share_kept(totals: [i128]) -> F64? {
-  proved require totals.size > 0
+  proved require totals.size > 0, every total in totals { total >= 0 }
+  proved require totals.sum() <= 1 << 126, totals[0] * totals.size <= 1 << 126
   claim is_share_kept(totals, result)
 
   if totals[0] == 0 { return none }

@@ -69,6 +69,32 @@ proof fn points_add_up(
   }
 }
 
+proof fn pairs_over_fits(network: Network, orders: [List<Int>], is_protected: [Bool], count: Int) {
+  require 0 <= count <= orders.size
+  claim 0
+    <= pairs_over(network, orders[..count], is_protected)
+    <= Int.max_value() * points_in(orders[..count])
+  claim points_in(orders[..count]) <= points_in(orders)
+
+  if count > 0 {
+    pairs_over_fits(network, orders, is_protected, count - 1)
+    pairs_from_fits(network, orders[count - 1], is_protected, 0)
+  }
+}
+
+// The totals of some curves, whose values each fit in an Int, add up to less than an i128 holds.
+proof fn totals_fit(totals: [Int], curve_count: Int) {
+  spec most = Int.max_value() * curve_count
+
+  require totals.size > 0, curve_count * totals.size <= Int.max_value()
+  require every total in totals { 0 <= total <= most }
+
+  claim totals.sum() <= 1 << 126 and totals[0] * totals.size <= 1 << 126
+
+  sum_bounds(totals, total => total, 0, most)
+  prove totals[0] * totals.size <= most * totals.size
+}
+
 proof fn one_more_pick(network: Network, protected: [Int], picks: [Pick], pick: Pick) {
   require 0 <= pick.node < network.node_count
   claim with_picks(network, protected, picks + [pick])

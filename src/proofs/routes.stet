@@ -1,7 +1,9 @@
 // Facts about routes, and when pieces say exactly which nodes are connected.
 
+import ../counting { pairs_fit }
 import ../direct_count {
-  Route, connected_pairs, is_at_most, is_connected, is_direct_count, leads, reach, served_demand,
+  Route, connected_pairs, is_at_most, is_connected, is_direct_count, leads, pairs_from, reach,
+  served_demand, up_after,
 }
 import ../network { Link, Network, is_linked }
 import ../pieces { is_merged, pairs_within }
@@ -210,5 +212,20 @@ pub proof fn merge_holds_together(
   } by {
     link_connects(links, is_up, a, near, far, b)
     link_connects(links, is_up, b, far, near, a)
+  }
+}
+
+// Each point adds no more than an Int's worth of pairs.
+pub proof fn pairs_from_fits(network: Network, order: [Int], is_protected: [Bool], step: Int) {
+  require 0 <= step <= order.size + 1
+  decreases order.size + 1 - step
+  claim 0
+    <= pairs_from(network, order, is_protected, step)
+    <= Int.max_value() * (order.size + 1 - step)
+
+  if step <= order.size {
+    is_up = up_after(order[..step], is_protected)
+    pairs_fit(network.node_count, (a, b) => is_connected(network.links, is_up, a, b))
+    pairs_from_fits(network, order, is_protected, step + 1)
   }
 }
