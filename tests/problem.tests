@@ -1,0 +1,67 @@
+import crumble { Demand, Link, Network, Problem, order_by, protect, replay, total_pairs }
+import ./model { chain }
+
+// Of these, only 0 to 3 are nodes of a chain of four.
+type Node = Int where -1 <= it <= 4
+type Nodes = List<Node> where it.size <= 5
+
+fn is_unknown(node: Int) -> Bool { not 0 <= node < 4 }
+
+fn is_repeated(order: [Int], node: Int) -> Bool { order.count(it => it == node) > 1 }
+
+// A call that's accepted has no problem.
+fn problem_of(call: fn() fails Problem) -> Problem? {
+  call() catch problem { return problem }
+  none
+}
+
+test "a refused order or protection names a node that's at fault" (nodes: Nodes, others: Nodes) {
+  (order, protected) = (nodes.map(node => Int(node)), others.map(node => Int(node)))
+  problem = match each(0..3) {
+    0 => problem_of(() => { _ = replay(chain(4), order, protected) })
+    1 => problem_of(() => { _ = total_pairs(chain(4), [[0], order], protected) })
+    else => problem_of(() => { _ = protect(chain(4), [[0], order], 2, protected) })
+  }
+
+  expect match problem {
+    none =>
+      not (order + protected).any(is_unknown) and not order.any(node => is_repeated(order, node))
+    some(:unknown_node(node)) => is_unknown(node) and (order + protected).has(node)
+    some(:repeated_node(node)) => is_repeated(order, node)
+    else => false
+  }
+}
+
+test "a refused network names a value that's at fault" {
+  (from, to, amount) = (each(-1, 0, 3, 4), each(-1, 0, 3, 4), each(Int.min_value(), -1, 0, 1))
+  problem = problem_of(() => {
+    _ = Network(4, [Link { from: 0, to: 1 }], [Demand { from, to, amount }])
+  })
+
+  expect match problem {
+    none => not is_unknown(from) and not is_unknown(to) and amount >= 0
+    some(:unknown_node(node)) => is_unknown(node) and (node == from or node == to)
+    some(:negative_demand(refused)) => refused == amount and amount < 0
+    else => false
+  }
+}
+
+test "a NaN is refused wherever it is" {
+  node = each(0..4)
+  numbers = List.filled_by(4, other => if other == node { 0.0 / 0.0 } else { 1.0 })
+  expect order_by(chain(4), numbers) fails :not_a_number(named) and named == node
+}
+
+fn message(problem: Problem) -> Text { "{problem}" }
+
+test message {
+  :bad_node_count(-1)    => "a network has from 0 to 2^32 nodes, and not -1"
+  :unknown_node(9)       => "the network has no node 9"
+  :negative_demand(-3)   => "a demand of -3 is negative"
+  :too_much_demand       => "the demands add up to more than 2^63 - 1"
+  :repeated_node(2)      => "node 2 is in an order twice"
+  :wrong_number_count(5) => "each node needs one number, but the list has 5"
+  :not_a_number(1)       => "the number for node 1 is NaN"
+  :no_curves             => "there are no curves to summarize"
+  :uneven_curves         => "the curves have different numbers of steps"
+}
