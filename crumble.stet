@@ -9,7 +9,7 @@ part src/replay, src/orders, src/summary, src/protection, src/proofs/crumble
 
 import random
 import ./src/direct_count { flags, is_at_most, is_direct_count, pairs_from, pairs_over, up_after }
-import ./src/failures { are_nodes, check_order, is_order, mark, order_is_short, spared, step_back }
+import ./src/failures { are_nodes, check_order, is_order, mark, spared, step_back }
 import ./src/gains { add_gains }
 import ./src/network as networks { degree }
 import ./src/problem

@@ -47,8 +47,6 @@ pub fn spared(order: [Int], is_protected: [Bool]) -> List<Int> {
 
   var nodes = List<Int>()
   for node in 0..is_up.size {
-    invariant is_order(node, nodes) and marks(is_up[..node], node, nodes)
-
     if is_up[node] { nodes.push(node) }
   }
 

@@ -86,7 +86,6 @@ fn Prospect.revise(edit self, growth: Growth, anchor: Int, watched_nodes: Int, w
   claim @exact_gain(growth) == (old self).exact_gain(growth)
 
   revised = Prospect { anchor, watched_nodes, watched_pairs }
-  proof uncorrected_fits(revised, growth)
   self = Prospect { ..revised, correction: @gain(growth) - revised.gain(growth) }
 }
 

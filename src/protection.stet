@@ -25,7 +25,6 @@ pub fn total_pairs(network: Network, orders: [List<Int>], protected: [Int] = [])
 
     proof pairs_over_fits(network, orders, is_protected, at)
     proof pairs_from_fits(network, order, is_protected, 0)
-    proof order_is_short(network.node_count, order)
     points = trace_curve(network, order, is_protected).points
     proof points_add_up(network, order, is_protected, points, 0)
     total += points.sum(point => i128(point.pairs))

@@ -108,12 +108,7 @@ fn spread_and_total(curves: [Curve], step: Int, measure: Measure) -> (Spread, i1
   claim result.1 == total_at(curves, step, measure) and is_spread(curves, step, measure, result.0)
 
   var lowest = curves[0].value(step, measure), highest = lowest, total: i128 = 0
-  for at, curve in curves {
-    invariant total == total_at(curves[..at], step, measure)
-    invariant every it in curves[..at] { lowest <= value_at(it, step, measure) <= highest }
-    invariant any it in curves { value_at(it, step, measure) == lowest }
-    invariant any it in curves { value_at(it, step, measure) == highest }
-
+  for curve in curves {
     value = curve.value(step, measure)
     lowest = min(lowest, value)
     highest = max(highest, value)

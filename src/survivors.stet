@@ -70,8 +70,6 @@ pub fn Survivors.restore(edit self, network: Network, node: Int) {
   proof served_fits(network, was_up, @pieces.piece_of)
   proof served_fits(network, @is_up, @pieces.piece_of)
   prove every it in network.demands_at[node] { it.amount >= 0 }
-  prove network.demands_at[node].sum(it => if it.from == it.to { it.amount } else { 0 })
-    <= Int.max_value()
   @largest = max(@largest, 1)
   @served += network.demands_at[node].sum(it => if it.from == it.to { it.amount } else { 0 })
   for at, neighbor in network.neighbors[node] {

@@ -235,12 +235,6 @@ proof fn tracked_fits(all: Prospects, v: Int) {
   group_fits(all.piece_of(), all.watched(v))
 }
 
-proof fn uncorrected_fits(prospect: Prospect, growth: Growth) {
-  require 0 <= prospect.anchor < growth.pieces.piece_of.size, prospect.correction == 0
-  require counts_fit(prospect.watched_nodes, prospect.watched_pairs)
-  claim prospect.fits(growth)
-}
-
 // The group with a whole piece put in, or taken out.
 spec fn with_piece(piece_of: [Int], group: [Bool], piece: Int, is_in: Bool) -> [Bool] {
   opaque

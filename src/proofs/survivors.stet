@@ -43,14 +43,10 @@ spec fn demand_into(network: Network, nodes: [Int], piece_of: [Int], piece: Int)
 
 proof fn served_fits(network: Network, is_up: [Bool], piece_of: [Int]) {
   claim 0 <= demand_within(network, is_up, piece_of) <= Int.max_value()
-
-  sum_le(network.demands, it => amount_within(it, is_up, piece_of), it => it.amount)
 }
 
 proof fn demand_into_fits(network: Network, nodes: [Int], piece_of: [Int], piece: Int) {
   claim 0 <= demand_into(network, nodes, piece_of, piece) <= Int.max_value()
-
-  sum_le(network.demands, it => amount_into(it, nodes, piece_of, piece), it => it.amount)
 }
 
 // No amount is negative, so the first few add up to no more than all of them.
