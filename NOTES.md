@@ -12,7 +12,9 @@
 3. Each node that's chosen for protection gives the largest gain over my orders, given the ones already chosen.
 4. The gain that I'm told is the gain that I get, and protecting a node never makes things worse, by any of the three measures.
 5. No step loses more than the one that's reported as the sharpest drop.
-6. Input that makes no sense is refused, and never turned into a plausible curve.
+6. Input that makes no sense is refused, and never turned into a plausible curve. Input that makes sense gets an answer, and never a crash.
+7. An order that the package makes has every node exactly once, ranked as I asked.
+8. A summary's numbers are those of my curves. A mean is never outside its lowest and highest, and the share kept is never above 1.
 
 ## Other rules
 - A link may be repeated or join a node to itself, and neither changes a curve. Repeated demands add up. A demand from a node to itself is served while that node is up.
@@ -23,5 +25,6 @@
 - `order_by` needs exactly one number for each node, and refuses NaN.
 - `hubs_first` counts a node's distinct neighbors once, in the whole network, and doesn't count again as nodes fail.
 - `summarize` refuses an empty list of curves, and curves of different lengths. `sharpest_drop` and `protect` accept different lengths.
+- The share kept is the mean over all the points, including the start, divided by the mean at the start. Exactly half left counts as half gone.
 - A measure that starts at 0 has no share kept and no half-life, and one that never falls has no sharpest drop.
 - `Curve.value` and `Network.neighbor_count` panic on a step or a node that doesn't exist, as an index does.

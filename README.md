@@ -71,14 +71,39 @@ A pick takes quadratic time if a long row of failed nodes separates two large pi
 
 ## What's proved
 "Connected" means that there's a route along links through nodes that are up. src/direct_count.stet has the definitions.
+
+Curves:
 - Every point on a curve equals a direct count after those failures, of the largest piece, the connected pairs and the demand served.
-- Connected pairs never increase as more nodes fail, and protecting more nodes never lowers them at any point.
-- Each pick has the largest gain over your orders, given the picks before it. The gain that's reported is the true one, and the picks together deliver the sum of their gains.
+- None of those three ever increases as more nodes fail, and protecting more nodes never lowers any of them at any point.
+
+Protection:
+- Each pick has the largest gain over your orders, given the picks before it, and a tie goes to the lower node. The gain that's reported is the true one, and the picks together deliver the sum of their gains.
 - No node is picked twice, or if it's protected already. `protect` only stops short when no node would gain anything.
 - `total_pairs` is the sum of the direct counts.
-- The sharpest drop is a step of one of the curves, and no step loses more.
-- `Network`, `replay`, `total_pairs` and `protect` accept all valid input, and refuse the rest.
 
-The proofs are about calls that return. That indexes are in range and sums don't overflow is partly proved, and otherwise checked at run time.
+Orders:
+- Each order from `random_orders`, `order_by` or `hubs_first` has every node exactly once, and `random_orders` makes as many as you ask for.
+- `order_by` goes from the lowest number up, and `hubs_first` from the most distinct neighbors down. In both, a tie goes to the lower node.
 
-Only tested are the three ways to make orders, the rest of a summary, which of two equal drops is reported, which `Problem` is given, and speed. The tests also compare curves and picks with a slow, plain model, and test/large.stet runs networks of a million nodes.
+Summaries:
+- The sharpest drop is a step of one of the curves, no step loses more, and every earlier one loses less. There's none only if no step loses anything.
+- Each point has a spread, whose lowest and highest are those of the curves there.
+- The half-life is the first step at which the exact mean is at most half of what it started at. There's none only if it never falls that far, or started at 0.
+- A mean and the share kept each come from dividing two exact totals as F64s, and a mean is then held between its lowest and highest. The share is missing only if the measure starts at 0.
+
+Input:
+- `Network`, `order_by`, `replay`, `summarize`, `total_pairs` and `protect` accept all valid input, and refuse the rest.
+- Every call ends, no index is out of range and no sum overflows.
+
+### Where the proofs stop
+- Two panics are possible, and both are checked at run time. `Curve.value` and `Network.neighbor_count` panic if you ask for a step or a node that doesn't exist. `summarize`, `total_pairs` and `protect` panic if their curves would have 2^63 points or more in all, which no machine has room for. That's the one call of `panic` that `stet add` reports, and it's proved that no smaller input reaches it.
+- A call can still run out of memory, and nothing is proved about how long it takes.
+- The proofs rely on what Stet's own libraries claim, as for sorting and shuffling.
+
+### What's only tested
+- That rounding leaves a mean between its lowest and highest, and the share kept at most 1, or exactly 1 if nothing is lost.
+- That random orders are equally likely, and that a seed repeats them.
+- Which `Problem` is given, and its message.
+- That large networks are practical: test/large.stet runs two with a million nodes. The times above were measured by hand.
+
+The tests also compare curves, picks, ranked orders and summaries with a slow, plain model, which checks the definitions that the proofs are written in.
