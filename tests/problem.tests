@@ -1,4 +1,7 @@
-import crumble { Demand, Link, Network, Problem, order_by, protect, replay, total_pairs }
+import crumble {
+  Demand, Link, Network, Problem, order_by, protect, random_orders, replay, total_pairs,
+}
+import random
 import ./model { chain }
 
 // Of these, only 0 to 3 are nodes of a chain of four.
@@ -50,6 +53,17 @@ test "a NaN is refused wherever it is" {
   node = each(0..4)
   numbers = List.filled_by(4, other => if other == node { 0.0 / 0.0 } else { 1.0 })
   expect order_by(chain(4), numbers) fails :not_a_number(named) and named == node
+}
+
+test "a negative number of picks is refused" {
+  count = each(-1, Int.min_value())
+  expect problem_of(() => { _ = protect(chain(4), [[1]], count) }) is not none
+}
+
+test "a negative number of orders is refused" {
+  var rng = random.new(1)
+  count = each(-1, Int.min_value())
+  expect problem_of(() => { _ = random_orders(chain(4), count, edit rng) }) is not none
 }
 
 fn message(problem: Problem) -> Text { "{problem}" }

@@ -28,6 +28,12 @@ test "nothing is picked that would gain nothing" {
   expect protect(Network(0, []), [[]], 5) == []
 }
 
+test "the largest count asks for every pick that gains anything" {
+  count = each(1 << 56, (1 << 56) + 1, Int.max_value())
+  expect protect(chain(3), [[1, 0]], count)
+    == [Pick { node: 1, gain: 4 }, Pick { node: 0, gain: 2 }]
+}
+
 test "bad input is refused, even if nothing is to be picked" {
   count = each(0, 1)
   expect protect(chain(3), [[0], [1, 1]], count) fails :repeated_node(1)
