@@ -55,6 +55,35 @@ test "a NaN is refused wherever it is" {
   expect order_by(chain(4), numbers) fails :not_a_number(named) and named == node
 }
 
+fn is_accepted(call: fn() fails Problem) -> Bool { problem_of(call) is none }
+
+// This goes through each whole number that a caller can pass, as an Int from their own input. A
+// narrower parameter would panic in the caller, where the package's claims don't reach.
+test "any whole number is accepted where it makes sense, and refused elsewhere" (number: Int) {
+  (network, is_node) = (chain(4), not is_unknown(number))
+  var rng = random.new(1)
+
+  expect is_accepted(() => { _ = Network(4, [Link { from: 0, to: number }]) }) == is_node
+  expect is_accepted(() => { _ = replay(network, [number]) }) == is_node
+  expect is_accepted(() => { _ = replay(network, [], [number]) }) == is_node
+  expect is_accepted(() => { _ = total_pairs(network, [[number]], [number]) }) == is_node
+  expect is_accepted(() => { _ = protect(network, [[number]], 1, [number]) }) == is_node
+  expect is_accepted(() => { _ = protect(network, [[1]], number) }) == (number >= 0)
+  expect is_accepted(() => {
+    _ = Network(4, [], [Demand { from: 0, to: 1, amount: number }])
+  }) == (number >= 0)
+
+  // The counts that are left out make sense, but could fill the memory.
+  is_small = 0 <= number <= 100
+  if not 100 < number <= 1 << 32 {
+    expect is_accepted(() => { _ = Network(number, []) }) == is_small
+  }
+
+  if not 100 < number <= 1 << 56 {
+    expect is_accepted(() => { _ = random_orders(network, number, edit rng) }) == is_small
+  }
+}
+
 test "a negative number of picks is refused" {
   count = each(-1, Int.min_value())
   expect problem_of(() => { _ = protect(chain(4), [[1]], count) }) is not none
