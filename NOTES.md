@@ -21,7 +21,8 @@
 - A network has at most 2^32 nodes, and its demands are whole numbers from 0 that add up to at most 2^63 - 1, so that every count fits in an Int.
 - A node may be listed as protected more than once.
 - A tie between nodes goes to the lower one, in `protect`, `order_by` and `hubs_first`. A tie between drops goes to the earlier curve, and then to the earlier step.
-- `protect` returns fewer picks than were asked for once no node would gain anything.
+- `protect` returns fewer picks than were asked for once no node would gain anything, so a count of `Int.max_value()` asks for all that help.
+- `random_orders` makes from 0 to 2^56 orders, which is the most that a list can have.
 - `order_by` needs exactly one number for each node, and refuses NaN.
 - `hubs_first` counts a node's distinct neighbors once, in the whole network, and doesn't count again as nodes fail.
 - `summarize` refuses an empty list of curves, and curves of different lengths. `sharpest_drop` and `protect` accept different lengths.

@@ -54,7 +54,7 @@ demo/main.stet is a longer example, which charts how three towns in a valley fal
 | `total_pairs(network, orders, protected = [])` | Adds up the connected pairs at every point of every order. |
 | `protect(network, orders, count, protected = [])` | Picks up to `count` more nodes, one at a time. Each is the one that raises `total_pairs` most, and that rise is its `gain`. |
 
-Bad input, such as an unknown node or one that fails twice, fails with a `Problem` that says what's wrong.
+Bad input, such as an unknown node, one that fails twice or a negative count, fails with a `Problem` that says what's wrong.
 
 `protect` is greedy. Each pick is the best next one, but some other set of that size may do better. It also only knows the orders that you give it, so to judge a plan, replay fresh ones.
 
@@ -92,7 +92,7 @@ Summaries:
 - A mean and the share kept each come from dividing two exact totals as F64s, and a mean is then held between its lowest and highest. The share is missing only if the measure starts at 0.
 
 Input:
-- `Network`, `order_by`, `replay`, `summarize`, `total_pairs` and `protect` accept all valid input, and refuse the rest.
+- `Network`, `random_orders`, `order_by`, `replay`, `summarize`, `total_pairs` and `protect` accept all valid input, and refuse the rest.
 - Every call ends, no index is out of range and no sum overflows.
 
 ### Where the proofs stop

@@ -3,11 +3,17 @@
 part of crumble
 
 // Returns orders that are each equally likely, as when nodes fail by accident.
-pub fn random_orders(network: Network, count: Size, edit rng: random.Rng) -> List<List<Int>> {
-  claim result.size == count
-  claim every order in result { is_full_order(network, order) }
+pub fn random_orders(network: Network, count: Int, edit rng: random.Rng) -> List<List<Int>>
+    fails Problem {
+  claim succeeds == (0 <= count <= 1 << 56)
+  claim if succeeds {
+    result.size == count and every order in result { is_full_order(network, order) }
+  }
+
   claim never panics
 
+  // No list can have more items than a Size counts.
+  if Size.of(count) is none { fail :bad_order_count(count) }
   var orders = List<List<Int>>()
   for _ in 0..count {
     var order = all_nodes(network)

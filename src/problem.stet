@@ -8,6 +8,8 @@ pub type Problem =
   | repeated_node(Int)
   | wrong_number_count(Int)
   | not_a_number(Int)
+  | bad_order_count(Int)
+  | bad_pick_count(Int)
   | no_curves
   | uneven_curves
 
@@ -21,6 +23,8 @@ Problem is Shown {
       :repeated_node(node) => "node {node} is in an order twice"
       :wrong_number_count(count) => "each node needs one number, but the list has {count}"
       :not_a_number(node) => "the number for node {node} is NaN"
+      :bad_order_count(count) => "the number of orders has to be from 0 to 2^56, and not {count}"
+      :bad_pick_count(count) => "the number of picks has to be 0 or more, and not {count}"
       :no_curves => "there are no curves to summarize"
       :uneven_curves => "the curves have different numbers of steps"
     }

@@ -38,10 +38,10 @@ pub fn total_pairs(network: Network, orders: [List<Int>], protected: [Int] = [])
 pub fn protect(
   network: Network,
   orders: [List<Int>],
-  count: Size,
+  count: Int,
   protected: [Int] = [],
 ) -> List<Pick> fails Problem {
-  claim succeeds == is_valid_input(network, orders, protected)
+  claim succeeds == (count >= 0 and is_valid_input(network, orders, protected))
 
   // Each pick has the largest gain, given the ones before it.
   claim if succeeds { are_each_best(network, orders, protected, result) }
@@ -65,6 +65,7 @@ pub fn protect(
   claim never panics except [more_than_memory_holds]
   claim before more_than_memory_holds() { points_in(orders) > Int.max_value() }
 
+  if count < 0 { fail :bad_pick_count(count) }
   check_orders(network, orders)
   var is_protected = mark(network.node_count, protected), picks = List<Pick>()
   while picks.size < count {

@@ -86,13 +86,14 @@ test "any whole number is accepted where it makes sense, and refused elsewhere" 
 
 test "a negative number of picks is refused" {
   count = each(-1, Int.min_value())
-  expect problem_of(() => { _ = protect(chain(4), [[1]], count) }) is not none
+  expect protect(chain(4), [[1]], count) fails :bad_pick_count(refused) and refused == count
 }
 
-test "a negative number of orders is refused" {
+test "a number of orders that no list can have is refused" {
   var rng = random.new(1)
-  count = each(-1, Int.min_value())
-  expect problem_of(() => { _ = random_orders(chain(4), count, edit rng) }) is not none
+  count = each(-1, Int.min_value(), (1 << 56) + 1, Int.max_value())
+  expect random_orders(chain(4), count, edit rng) fails :bad_order_count(refused)
+    and refused == count
 }
 
 fn message(problem: Problem) -> Text { "{problem}" }
@@ -105,6 +106,8 @@ test message {
   :repeated_node(2)      => "node 2 is in an order twice"
   :wrong_number_count(5) => "each node needs one number, but the list has 5"
   :not_a_number(1)       => "the number for node 1 is NaN"
+  :bad_order_count(-1)   => "the number of orders has to be from 0 to 2^56, and not -1"
+  :bad_pick_count(-1)    => "the number of picks has to be 0 or more, and not -1"
   :no_curves             => "there are no curves to summarize"
   :uneven_curves         => "the curves have different numbers of steps"
 }
