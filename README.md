@@ -90,6 +90,7 @@ Summaries:
 - Each point has a spread, whose lowest and highest are those of the curves there.
 - The half-life is the first step at which the exact mean is at most half of what it started at. There's none only if it never falls that far, or started at 0.
 - A mean and the share kept each come from dividing two exact totals as F64s, and a mean is then held between its lowest and highest. The share is missing only if the measure starts at 0.
+- Rounding leaves a mean between its lowest and highest, as F64s, and the share kept from 0 to 1, whenever the totals that are divided are below 2^63.
 
 Input:
 - `Network`, `random_orders`, `order_by`, `replay`, `summarize`, `total_pairs` and `protect` accept all valid input, and refuse the rest.
@@ -101,7 +102,7 @@ Input:
 - The proofs rely on what Stet's own libraries claim, as for sorting and shuffling.
 
 ### What's only tested
-- That rounding leaves a mean between its lowest and highest, and the share kept at most 1, or exactly 1 if nothing is lost.
+- That a mean and the share kept stay in range with totals of 2^63 or more, and that the share is exactly 1 if nothing is lost.
 - That random orders are equally likely, and that a seed repeats them.
 - Which `Problem` is given, and its message.
 - That large networks are practical: test/large.stet runs two with a million nodes. The times above were measured by hand.

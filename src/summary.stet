@@ -68,6 +68,17 @@ pub fn summarize(curves: [Curve], measure: Measure) -> Summary fails Problem {
   }
 
   claim if succeeds { is_share_kept(exact_totals, result.share_kept) }
+
+  // Rounding doesn't put a mean or the share kept out of range. The prover only follows it for
+  // totals that fit in an Int.
+  claim if succeeds {
+    every step, spread in result.spreads {
+      if exact_totals[step] <= Int.max_value() { is_mean_in_range(spread) }
+    }
+  }
+
+  claim if succeeds { is_share_in_range(exact_totals, result.share_kept) }
+
   claim if succeeds { is_half_life(exact_totals, result.half_life) }
   claim if succeeds { result.sharpest_drop == sharpest_drop(curves, measure) }
   claim never panics except [more_than_memory_holds]
@@ -94,6 +105,7 @@ pub fn summarize(curves: [Curve], measure: Measure) -> Summary fails Problem {
     sum_bounds(curves, curve => value_at(curve, step, measure), 0, Int.max_value())
   }
 
+  prove every total in totals { total <= totals[0] }
   proof totals_fit(totals, curves.size)
   Summary {
     spreads,
@@ -106,6 +118,7 @@ pub fn summarize(curves: [Curve], measure: Measure) -> Summary fails Problem {
 fn spread_and_total(curves: [Curve], step: Int, measure: Measure) -> (Spread, i128) {
   proved require curves.size > 0, every curve in curves { 0 <= step < curve.points.size }
   claim result.1 == total_at(curves, step, measure) and is_spread(curves, step, measure, result.0)
+  claim if result.1 <= Int.max_value() { is_mean_in_range(result.0) }
 
   var lowest = curves[0].value(step, measure), highest = lowest, total: i128 = 0
   for curve in curves {
@@ -124,9 +137,12 @@ fn spread_and_total(curves: [Curve], step: Int, measure: Measure) -> (Spread, i1
 fn share_kept(totals: [i128]) -> F64? {
   proved require totals.size > 0, every total in totals { total >= 0 }
   proved require totals.sum() <= 1 << 126, totals[0] * totals.size <= 1 << 126
-  claim is_share_kept(totals, result)
+  proved require every total in totals { total <= totals[0] }
+  claim is_share_kept(totals, result) and is_share_in_range(totals, result)
 
   if totals[0] == 0 { return none }
+  proof sum_bounds(totals, total => total, 0, totals[0])
+  proof share_fits(totals.sum(), totals[0] * totals.size)
   F64(totals.sum()) / F64(totals[0] * totals.size)
 }
 
@@ -177,6 +193,16 @@ spec fn is_share_kept(totals: [Int], share: F64?) -> Bool {
   start = totals.first() else return false
   kept = share else return start == 0
   start != 0 and identical(kept, F64(totals.sum()) / F64(start * totals.size))
+}
+
+spec fn is_mean_in_range(spread: Spread) -> Bool {
+  F64(spread.lowest) <= spread.mean <= F64(spread.highest)
+}
+
+spec fn is_share_in_range(totals: [Int], share: F64?) -> Bool {
+  start = totals.first() else return false
+  kept = share else return true
+  start * totals.size > Int.max_value() or 0.0 <= kept <= 1.0
 }
 
 // Whether this is the first step at which no more than half is left.

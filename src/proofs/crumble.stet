@@ -95,6 +95,12 @@ proof fn totals_fit(totals: [Int], curve_count: Int) {
   prove totals[0] * totals.size <= most * totals.size
 }
 
+// Rounding can't make a share more than 1.
+proof fn share_fits(kept: Int, whole: Int) {
+  require 0 <= kept <= whole, whole > 0
+  claim if whole <= Int.max_value() { 0.0 <= F64(kept) / F64(whole) <= 1.0 }
+}
+
 proof fn one_more_pick(network: Network, protected: [Int], picks: [Pick], pick: Pick) {
   require 0 <= pick.node < network.node_count
   claim with_picks(network, protected, picks + [pick])
