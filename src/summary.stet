@@ -91,6 +91,8 @@ pub fn summarize(curves: [Curve], measure: Measure) -> Summary fails Problem {
   var spreads = List<Spread>(), totals = List<i128>()
   for step in 0..first.points.size {
     invariant spreads.size == step and totals.size == step
+
+    // Each point so far has its exact total, and its spread.
     invariant every at in 0..step {
       totals[at] == total_at(curves, at, measure) and is_spread(curves, at, measure, spreads[at])
     }
@@ -141,7 +143,6 @@ fn share_kept(totals: [i128]) -> F64? {
   claim is_share_kept(totals, result) and is_share_in_range(totals, result)
 
   if totals[0] == 0 { return none }
-  proof sum_bounds(totals, total => total, 0, totals[0])
   proof share_fits(totals.sum(), totals[0] * totals.size)
   F64(totals.sum()) / F64(totals[0] * totals.size)
 }
