@@ -1,6 +1,7 @@
 # Notes
 
 ## Open questions about the spec
+- **Does `protect` have to be fast for every order?** The spec gives no sizes or times. We give exact picks, which take quadratic time when many failed nodes lie between the same large pieces, as in an attack on a network with two hubs. README.md has the times. The alternative is for such nodes to share a running total for each pair of pieces. That means redesigning src/prospects.stet and its proofs, and its worst case would still grow faster than the network.
 - **What is a protection's "gain over the supplied orders"?** We take the connected pairs that it adds, summed over every step of every order. So a longer order weighs more. To plan for a fixed number of failures, cut the orders to that length.
 - **What becomes of a protected node's turn to fail?** We keep the step, and nothing fails in it. The later failures don't move up, so curves with and without protection line up step for step.
 - **What is "demand"?** We take an amount between two nodes, which is served in full while they're connected. Links have no capacity and no direction.

@@ -45,10 +45,12 @@ demo/main.stet is a longer example, which charts how three towns in a valley fal
 | Call | What it does |
 |-|-|
 | `Network(node_count, links, demands = [])` | Checks a graph whose nodes are numbered from 0. Links go both ways. A demand is served in full while its two ends are up and connected. |
+| `network.neighbor_count(node)` | Counts the other nodes that a node is linked to. |
 | `random_orders(network, count, edit rng)` | Shuffles the nodes, `count` times. |
 | `order_by(network, numbers)` | Makes an order from your own number for each node, such as a random draw or an expected life. The lowest fails first. |
 | `hubs_first(network)` | Makes the order of an attack on the nodes with the most neighbors. |
 | `replay(network, order, protected = [])` | Returns a curve, whose `points[k]` is the state after the first `k` steps. An order may leave nodes out. A protected node's step passes with no change. |
+| `curve.value(step, measure)` | Reads one measure of one point. |
 | `summarize(curves, measure)` | For `:largest`, `:pairs` or `:served`, returns the lowest, mean and highest value at each point, the mean share that's kept, the step by which half is gone, and the sharpest drop. |
 | `sharpest_drop(curves, measure)` | Returns the one step, in any of the curves, that loses the most. |
 | `total_pairs(network, orders, protected = [])` | Adds up the connected pairs at every point of every order. |
@@ -67,7 +69,17 @@ A curve comes from one backward replay, in which pieces merge as nodes return. E
 | 100,000 | 40 ms | 0.2 s |
 | 1,000,000 | 1 s | 3 s |
 
-A pick takes quadratic time if a long row of failed nodes separates two large pieces that both go on to fail. With 10,000 nodes in such a row, it takes about 2 s.
+Two kinds of input take quadratic time.
+
+**Many failed nodes that each touch the same two or more pieces.** Each of those nodes is visited again at every later failure in any of the pieces but the largest. That slows only `protect`, and a pick can bring it about, so one pick may take far longer than the last.
+
+| Network | Order | Time |
+|-|-|-:|
+| Two hubs and 100,000 other nodes, a third linked to each hub and a third to both | `hubs_first` | 30 ms for two picks, and 38 s for three |
+| A grid of 1,000 by 1,000 | The middle row, and then from the edges inward | 17 s for a pick |
+| A grid of 3 by 20,000 | The middle row, and then one side | 6 s for a pick |
+
+**Many short orders.** Each order costs a pass over the whole network, however few nodes it has. Trying each of 10,000 nodes as an order of its own takes 2 s for the curves, and 3 s for a pick.
 
 ## What's proved
 "Connected" means that there's a route along links through nodes that are up. src/direct_count.stet has the definitions.
@@ -105,6 +117,6 @@ Input:
 - That a mean and the share kept stay in range with totals of 2^63 or more, and that the share is exactly 1 if nothing is lost.
 - That random orders are equally likely, and that a seed repeats them.
 - Which `Problem` is given, and its message.
-- That large networks are practical: test/large.stet runs two with a million nodes. The times above were measured by hand.
+- That large networks are practical: test/large.stet runs two with a million nodes, and neither of the quadratic cases. The times above were measured by hand.
 
 The tests also compare curves, picks, ranked orders and summaries with a slow, plain model, which checks the definitions that the proofs are written in.

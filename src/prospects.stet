@@ -6,7 +6,8 @@
 //     the pairs across the watched pieces + the nodes in them * the size of the anchor's piece
 //
 // Growth adds up that last size over time. So a node is only visited when a piece that it watches
-// changes, and not each time that the giant piece beside it gains a member.
+// changes, and not each time that the giant piece beside it gains a member. That's still
+// quadratic when many nodes watch one piece that keeps growing.
 
 part proofs/prospects
 
