@@ -1,23 +1,29 @@
 # Notes
 
 ## Open questions about the spec
-- **Does `protect` have to be fast for every order?** The spec gives no sizes or times. We give exact picks, which take quadratic time when many failed nodes lie between the same large pieces, as in an attack on a network with two hubs. README.md has the times. The alternative is for such nodes to share a running total for each pair of pieces. That means redesigning src/prospects.stet and its proofs, and its worst case would still grow faster than the network.
-- **What is a protection's "gain over the supplied orders"?** We take the connected pairs that it adds, summed over every step of every order. So a longer order weighs more. To plan for a fixed number of failures, cut the orders to that length.
-- **What becomes of a protected node's turn to fail?** We keep the step, and nothing fails in it. The later failures don't move up, so curves with and without protection line up step for step.
-- **What is "demand"?** We take an amount between two nodes, which is served in full while they're connected. Links have no capacity and no direction.
-- **What is "the sharpest drop"?** We take the largest loss in one step. Over several curves it's the largest in any of them, and not in their mean, which would smooth away collapses that come at different steps.
+None.
 
 ## Rules that must always hold
 1. Every point on a curve is what I'd get by counting directly after those failures.
 2. Connected pairs never increase as more nodes fail, and nor do the largest piece and the demand served.
-3. Each node that's chosen for protection gives the largest gain over my orders, given the ones already chosen.
+3. Each node that `protect` picks gives the largest gain in pairs over my orders, given the ones already chosen.
 4. The gain that I'm told is the gain that I get, and protecting a node never makes things worse, by any of the three measures.
 5. No step loses more than the one that's reported as the sharpest drop.
 6. Input that makes no sense is refused, and never turned into a plausible curve. Input that makes sense gets an answer, and never a crash.
 7. An order that the package makes has every node exactly once, ranked as I asked.
 8. A summary's numbers are those of my curves. A mean is never outside its lowest and highest, and the share kept is never above 1.
+9. A plan never costs more than my budget, and picks only nodes that I offered, none twice or protected already.
+10. Each pick of a plan is the best by its plan's way, given the picks before it. Its gain is the gain that I get, and the totals equal direct counts.
+11. A plan gains at least as much as any single offer that I could afford.
 
 ## Other rules
+- A measure's total is its sum over every point of every order, so a longer order weighs more. A node's gain is what protecting it adds to that total.
+- Links have no capacity.
+- Over several curves, the sharpest drop is the largest in any of them, and not in their mean.
+- Picking needn't be fast for every order, so long as README.md gives the slow cases, a plan's included. On a grid of 50 by 50 with 2,500 demands, every node on offer and 100 random orders of 250 failures, a plan of about ten picks takes under 30 seconds for each measure.
+- A plan is the better of two, each made one pick at a time from the offers that gain more than 0 and fit the money left. *By value* takes the largest gain per unit of cost, compared exactly, then the larger gain, then the lower node. *By gain* takes the largest gain, then the lower cost, then the lower node. The better plan gains more, or else costs less, or else is the one by value.
+- A cost is from 1 and a budget from 0, each up to 2^63 - 1, and the costs may add up to more. A lower one is refused, as is an offer for an unknown node or a node that's offered twice. That holds even if the budget is 0, or the offer's node is protected already.
+- The order of the offers never matters, even to which fault a refusal names.
 - A link may be repeated or join a node to itself, and neither changes a curve. Repeated demands add up. A demand from a node to itself is served while that node is up.
 - A network has at most 2^32 nodes, and its demands are whole numbers from 0 that add up to at most 2^63 - 1, so that every count fits in an Int.
 - A node may be listed as protected more than once.
@@ -29,4 +35,4 @@
 - `summarize` refuses an empty list of curves, and curves of different lengths. `sharpest_drop` and `protect` accept different lengths.
 - The share kept is the mean over all the points, including the start, divided by the mean at the start. Exactly half left counts as half gone.
 - A measure that starts at 0 has no share kept and no half-life, and one that never falls has no sharpest drop.
-- `Curve.value` and `Network.neighbor_count` panic on a step or a node that doesn't exist, as an index does.
+- `Curve.value` and `Network.neighbor_count` panic on a step or a node that doesn't exist, as an index does. A call that adds up 2^63 points or more panics too.
