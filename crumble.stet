@@ -8,19 +8,20 @@ must terminate
 part src/replay, src/orders, src/summary, src/protection, src/proofs/crumble
 
 import random
-import ./src/direct_count { flags, is_at_most, is_direct_count, pairs_from, pairs_over, up_after }
+import ./src/direct_count { flags, is_at_most, is_direct_count, total_from, total_over, up_after }
 import ./src/failures { are_nodes, check_order, is_order, mark, spared, step_back }
 import ./src/gains { add_gains }
 import ./src/network as networks { degree }
 import ./src/problem
-import ./src/proofs/routes { counts_stay_up, pairs_from_fits }
-import ./src/survivors as surviving { Survivors, counts_are_direct }
+import ./src/proofs/routes { counts_stay_up, total_from_fits }
+import ./src/survivors as surviving { Survivors, counts_are_direct, value_of }
 
 pub type Network = networks.Network
 pub type Link = networks.Link
 pub type Demand = networks.Demand
 pub type Problem = problem.Problem
 pub type Point = surviving.Point
+pub type Measure = surviving.Measure
 
 // A total over fewer than 2^63 points fits in an i128. No 64-bit machine has room for more, but the
 // prover can't know that, so this is the one panic that's left.

@@ -3,7 +3,7 @@
 
 import ./counting { count_nodes, count_pairs }
 import ./network { Link, Network, is_linked }
-import ./survivors { Point }
+import ./survivors { Measure, Point }
 
 // For each node of the network, whether it's one of these.
 pub spec fn flags(network: Network, nodes: [Int]) -> [Bool] {
@@ -47,6 +47,14 @@ pub spec fn is_largest_piece(network: Network, is_up: [Bool], size: Int) -> Bool
     and (size == 0 or any node in 0..network.node_count { reach(network, is_up, node) == size })
 }
 
+pub spec fn largest_piece(network: Network, is_up: [Bool]) -> Int {
+  opaque
+
+  claim is_largest_piece(network, is_up, result)
+
+  range_list(0, network.node_count).map(node => reach(network, is_up, node)).max() else 0
+}
+
 pub spec fn connected_pairs(network: Network, is_up: [Bool]) -> Int {
   count_pairs(network.node_count, (a, b) => is_connected(network.links, is_up, a, b))
 }
@@ -71,16 +79,36 @@ pub spec fn is_at_most(low: Point, high: Point) -> Bool {
   low.largest <= high.largest and low.pairs <= high.pairs and low.served <= high.served
 }
 
-// The connected pairs at one point of an order, and at every later one, added up.
-pub spec fn pairs_from(network: Network, order: [Int], is_protected: [Bool], step: Int) -> Int {
+pub spec fn measured(network: Network, is_up: [Bool], measure: Measure) -> Int {
+  opaque
+  match measure {
+    :largest => largest_piece(network, is_up)
+    :pairs => connected_pairs(network, is_up)
+    :served => served_demand(network, is_up)
+  }
+}
+
+// A measure at one point of an order, and at every later one, added up.
+pub spec fn total_from(
+  network: Network,
+  order: [Int],
+  measure: Measure,
+  is_protected: [Bool],
+  step: Int,
+) -> Int {
   decreases order.size + 1 - step
 
   if not 0 <= step <= order.size { return 0 }
-  connected_pairs(network, up_after(order[..step], is_protected))
-    + pairs_from(network, order, is_protected, step + 1)
+  measured(network, up_after(order[..step], is_protected), measure)
+    + total_from(network, order, measure, is_protected, step + 1)
 }
 
-// The connected pairs at every point of every order, added up.
-pub spec fn pairs_over(network: Network, orders: [List<Int>], is_protected: [Bool]) -> Int {
-  orders.sum(order => pairs_from(network, order, is_protected, 0))
+// A measure at every point of every order, added up.
+pub spec fn total_over(
+  network: Network,
+  orders: [List<Int>],
+  measure: Measure,
+  is_protected: [Bool],
+) -> Int {
+  orders.sum(order => total_from(network, order, measure, is_protected, 0))
 }

@@ -3,7 +3,7 @@
 part proofs/gains
 
 import ./counting { pairs_add }
-import ./direct_count { connected_pairs, is_connected, pairs_from, up_after }
+import ./direct_count { connected_pairs, is_connected, total_from, up_after }
 import ./failures { is_order, order_is_short, spared }
 import ./network { Link, Network, is_linked, max_nodes }
 import ./pieces { is_merged }
@@ -204,6 +204,6 @@ pub spec fn gain_from(
 ) -> Int {
   opaque
   if not 0 <= node < is_protected.size { return 0 }
-  pairs_from(network, order, is_protected.with_item_at(node, true), step)
-    - pairs_from(network, order, is_protected, step)
+  total_from(network, order, :pairs, is_protected.with_item_at(node, true), step)
+    - total_from(network, order, :pairs, is_protected, step)
 }

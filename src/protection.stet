@@ -5,12 +5,12 @@ part of crumble
 // A node to protect, and what it adds to total_pairs, given the picks before it.
 pub data Pick { node: Int, gain: i128 }
 
-// Adds up the connected pairs at every point of every order. This is what protect raises.
-pub fn total_pairs(network: Network, orders: [List<Int>], protected: [Int] = []) -> i128
+// Adds up a measure at every point of every order.
+pub fn total(network: Network, orders: [List<Int>], measure: Measure, protected: [Int] = []) -> i128
     fails Problem {
   claim succeeds == is_valid_input(network, orders, protected)
   claim if succeeds {
-    result == pairs_over(network, orders, flags(network, protected))
+    result == total_over(network, orders, measure, flags(network, protected))
   }
 
   claim never panics except [more_than_memory_holds]
@@ -19,18 +19,32 @@ pub fn total_pairs(network: Network, orders: [List<Int>], protected: [Int] = [])
   check_orders(network, orders)
   is_protected = mark(network.node_count, protected)
   prove is_protected == flags(network, protected)
-  var total: i128 = 0
+  var sum: i128 = 0
   for at, order in orders {
-    invariant total == pairs_over(network, orders[..at], is_protected)
+    invariant sum == total_over(network, orders[..at], measure, is_protected)
 
-    proof pairs_over_fits(network, orders, is_protected, at)
-    proof pairs_from_fits(network, order, is_protected, 0)
+    proof total_over_fits(network, orders, measure, is_protected, at)
+    proof total_from_fits(network, order, measure, is_protected, 0)
     points = trace_curve(network, order, is_protected).points
-    proof points_add_up(network, order, is_protected, points, 0)
-    total += points.sum(point => i128(point.pairs))
+    proof points_add_up(network, order, measure, is_protected, points, 0)
+    sum += points.sum(point => i128(value_of(point, measure)))
   }
 
-  total
+  sum
+}
+
+// Adds up the connected pairs at every point of every order. This is what protect raises.
+pub fn total_pairs(network: Network, orders: [List<Int>], protected: [Int] = []) -> i128
+    fails Problem {
+  claim succeeds == is_valid_input(network, orders, protected)
+  claim if succeeds {
+    result == total_over(network, orders, :pairs, flags(network, protected))
+  }
+
+  claim never panics except [more_than_memory_holds]
+  claim before more_than_memory_holds() { points_in(orders) > Int.max_value() }
+
+  total(network, orders, :pairs, protected)
 }
 
 // Picks up to count nodes, besides any that are protected already. Each has the largest gain given
@@ -55,8 +69,9 @@ pub fn protect(
 
   // The picks together deliver exactly what they promise.
   claim if succeeds {
-    pairs_over(network, orders, with_picks(network, protected, result))
-      == pairs_over(network, orders, flags(network, protected)) + result.sum(pick => pick.gain)
+    total_over(network, orders, :pairs, with_picks(network, protected, result))
+      == total_over(network, orders, :pairs, flags(network, protected))
+        + result.sum(pick => pick.gain)
   }
 
   // No pick is wasted on a node that's protected already.
@@ -107,8 +122,8 @@ fn best_pick(network: Network, orders: [List<Int>], is_protected: [Bool]) -> Pic
     }
 
     prove every node, gain in gains { -(1 << 126) <= gain <= 1 << 126 } by {
-      pairs_over_fits(network, orders, is_protected, at)
-      pairs_over_fits(network, orders, is_protected.with_item_at(node, true), at)
+      total_over_fits(network, orders, :pairs, is_protected, at)
+      total_over_fits(network, orders, :pairs, is_protected.with_item_at(node, true), at)
     }
 
     add_gains(network, order, is_protected, edit gains)
@@ -144,8 +159,8 @@ spec fn with_picks(network: Network, protected: [Int], picks: [Pick]) -> [Bool] 
 // What protecting a node as well would add to the connected pairs, counted directly.
 spec fn gain_over(network: Network, orders: [List<Int>], is_protected: [Bool], node: Int) -> Int {
   if not 0 <= node < is_protected.size { return 0 }
-  pairs_over(network, orders, is_protected.with_item_at(node, true))
-    - pairs_over(network, orders, is_protected)
+  total_over(network, orders, :pairs, is_protected.with_item_at(node, true))
+    - total_over(network, orders, :pairs, is_protected)
 }
 
 // Whether the pick has its true gain, which is above 0, and no node has more, nor a lower one as

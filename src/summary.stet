@@ -2,8 +2,6 @@
 
 part of crumble
 
-pub type Measure = largest | pairs | served
-
 // One step of one curve, from point step - 1 to point step. Its node is order[step - 1].
 pub data Drop { curve: Int, step: Int, loss: Int }
 
@@ -24,12 +22,7 @@ pub data Summary {
 pub fn Curve.value(self, step: Int, measure: Measure) -> Int {
   require 0 <= step < @points.size
 
-  point = @points[step]
-  match measure {
-    :largest => point.largest
-    :pairs => point.pairs
-    :served => point.served
-  }
+  value_of(@points[step], measure)
 }
 
 // Returns the step that loses the most in any of the curves, or none if nothing is ever lost. A tie

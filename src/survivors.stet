@@ -21,6 +21,16 @@ pub data Point {
   served: Int,
 }
 
+pub type Measure = largest | pairs | served
+
+pub fn value_of(point: Point, measure: Measure) -> Int {
+  match measure {
+    :largest => point.largest
+    :pairs => point.pairs
+    :served => point.served
+  }
+}
+
 // A node that's down is a piece of its own.
 pub type Survivors {
   pub readonly is_up: List<Bool>,

@@ -20,9 +20,9 @@ test "every node's gain equals a direct count with and without it" (seed: u32) {
   network = random_network(edit rng, rng.below(10))
   order = random_nodes(edit rng, network.node_count)
   protected = copy random_nodes(edit rng, network.node_count).first_items(rng.below(3))
-  without = direct_total(network, [order], protected)
+  without = direct_total(network, [order], :pairs, protected)
   for node, gain in gains_of(network, order, protected) {
-    expect gain == direct_total(network, [order], protected + [node]) - without
+    expect gain == direct_total(network, [order], :pairs, protected + [node]) - without
   }
 }
 

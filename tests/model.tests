@@ -54,9 +54,14 @@ pub fn direct_ranking(numbers: [F64]) -> List<Int> {
 }
 
 // Counts one measure at the start of an order, and after each of its steps.
-pub fn direct_values(network: Network, order: [Int], measure: Measure) -> List<Int> {
+pub fn direct_values(
+  network: Network,
+  order: [Int],
+  measure: Measure,
+  protected: [Int] = [],
+) -> List<Int> {
   List.filled_by(order.size + 1, step => {
-    point = direct_count(network, order[..step], [])
+    point = direct_count(network, order[..step], protected)
     match measure {
       :largest => point.largest
       :pairs => point.pairs
@@ -131,14 +136,12 @@ pub fn chain(node_count: Size) -> Network {
   Network(node_count, List.filled_by(node_count - 1, from => Link { from, to: from + 1 }))
 }
 
-// Adds up the connected pairs at every point of every order.
-pub fn direct_total(network: Network, orders: [List<Int>], protected: [Int]) -> Int {
-  var total = 0
-  for order in orders {
-    for step in 0..=order.size {
-      total += direct_count(network, order[..step], protected).pairs
-    }
-  }
-
-  total
+// Adds up a measure at every point of every order.
+pub fn direct_total(
+  network: Network,
+  orders: [List<Int>],
+  measure: Measure,
+  protected: [Int],
+) -> Int {
+  orders.sum(order => direct_values(network, order, measure, protected).sum())
 }

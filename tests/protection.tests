@@ -1,4 +1,4 @@
-import crumble { Network, Pick, protect, total_pairs }
+import crumble { Demand, Measure, Network, Pick, protect, total_pairs }
 import random
 import ./model { chain, direct_total, links_of, random_network, random_nodes }
 
@@ -51,10 +51,10 @@ test "the picks are those of trying every node with a direct count" (seed: u32) 
 
   var protected = copy already, expected = List<Pick>()
   for _ in 0..3 {
-    total = direct_total(network, orders, protected)
+    total = direct_total(network, orders, :pairs, protected)
     expect total_pairs(network, orders, protected) == total
     gains = List.filled_by(network.node_count, node => {
-      direct_total(network, orders, protected + [node]) - total
+      direct_total(network, orders, :pairs, protected + [node]) - total
     })
 
     expect gains.all(gain => gain >= 0)
@@ -65,4 +65,25 @@ test "the picks are those of trying every node with a direct count" (seed: u32) 
   }
 
   expect protect(network, orders, 3, already) == expected
+}
+
+test "each measure's total is the sum of its direct counts" (seed: u32, measure: Measure) {
+  var rng = random.new(seed), orders = List<List<Int>>()
+  network = random_network(edit rng, rng.below(8))
+  for _ in 0..rng.below(4) { orders.push(random_nodes(edit rng, network.node_count)) }
+  protected = copy random_nodes(edit rng, network.node_count).first_items(rng.below(3))
+  expect crumble.total(network, orders, measure, protected)
+    == direct_total(network, orders, measure, protected)
+}
+
+test "a total may be too large for an Int" {
+  network = Network(2, [], [Demand { from: 0, to: 0, amount: Int.max_value() }])
+  expect crumble.total(network, [[1, 0], []], :served) == i128(3) * Int.max_value()
+}
+
+test "a total refuses bad orders and protected nodes, for any measure" {
+  measure = each(Measure.all)
+  expect crumble.total(chain(3), [[0], [1, 1]], measure) fails :repeated_node(1)
+  expect crumble.total(chain(3), [[3]], measure) fails :unknown_node(3)
+  expect crumble.total(chain(3), [], measure, protected: [-1]) fails :unknown_node(-1)
 }

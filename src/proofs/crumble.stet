@@ -1,4 +1,4 @@
-// Lemmas for the claims on replay, total_pairs and protect.
+// Lemmas for the claims on replay, total and protect.
 
 part of crumble
 
@@ -56,29 +56,37 @@ pub proof fn protection_never_hurts(
 proof fn points_add_up(
   network: Network,
   order: [Int],
+  measure: Measure,
   is_protected: [Bool],
   points: [Point],
   step: Int,
 ) {
   require is_counted_directly(network, order, is_protected, points), 0 <= step <= points.size
   decreases points.size - step
-  claim points[step..].sum(point => point.pairs) == pairs_from(network, order, is_protected, step)
+  claim points[step..].sum(point => value_of(point, measure))
+    == total_from(network, order, measure, is_protected, step)
 
   if step < points.size {
-    points_add_up(network, order, is_protected, points, step + 1)
+    points_add_up(network, order, measure, is_protected, points, step + 1)
   }
 }
 
-proof fn pairs_over_fits(network: Network, orders: [List<Int>], is_protected: [Bool], count: Int) {
+proof fn total_over_fits(
+  network: Network,
+  orders: [List<Int>],
+  measure: Measure,
+  is_protected: [Bool],
+  count: Int,
+) {
   require 0 <= count <= orders.size
   claim 0
-    <= pairs_over(network, orders[..count], is_protected)
+    <= total_over(network, orders[..count], measure, is_protected)
     <= Int.max_value() * points_in(orders[..count])
   claim points_in(orders[..count]) <= points_in(orders)
 
   if count > 0 {
-    pairs_over_fits(network, orders, is_protected, count - 1)
-    pairs_from_fits(network, orders[count - 1], is_protected, 0)
+    total_over_fits(network, orders, measure, is_protected, count - 1)
+    total_from_fits(network, orders[count - 1], measure, is_protected, 0)
   }
 }
 

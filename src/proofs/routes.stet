@@ -2,12 +2,12 @@
 
 import ../counting { pairs_fit }
 import ../direct_count {
-  Route, connected_pairs, is_at_most, is_connected, is_direct_count, leads, pairs_from, reach,
-  served_demand, up_after,
+  Route, connected_pairs, is_at_most, is_connected, is_direct_count, leads, measured, reach,
+  served_demand, total_from, up_after,
 }
 import ../network { Link, Network, is_linked }
 import ../pieces { is_merged, pairs_within }
-import ../survivors { Point }
+import ../survivors { Measure, Point }
 
 // Whether the nodes of each piece can reach each other, and each node that's down is alone.
 pub spec fn hold_together(links: [Link], is_up: [Bool], piece_of: [Int]) -> Bool {
@@ -215,17 +215,28 @@ pub proof fn merge_holds_together(
   }
 }
 
-// Each point adds no more than an Int's worth of pairs.
-pub proof fn pairs_from_fits(network: Network, order: [Int], is_protected: [Bool], step: Int) {
+pub proof fn measured_fits(network: Network, is_up: [Bool], measure: Measure) {
+  claim 0 <= measured(network, is_up, measure) <= Int.max_value()
+
+  pairs_fit(network.node_count, (a, b) => is_connected(network.links, is_up, a, b))
+}
+
+// Each point adds no more than an Int holds.
+pub proof fn total_from_fits(
+  network: Network,
+  order: [Int],
+  measure: Measure,
+  is_protected: [Bool],
+  step: Int,
+) {
   require 0 <= step <= order.size + 1
   decreases order.size + 1 - step
   claim 0
-    <= pairs_from(network, order, is_protected, step)
+    <= total_from(network, order, measure, is_protected, step)
     <= Int.max_value() * (order.size + 1 - step)
 
   if step <= order.size {
-    is_up = up_after(order[..step], is_protected)
-    pairs_fit(network.node_count, (a, b) => is_connected(network.links, is_up, a, b))
-    pairs_from_fits(network, order, is_protected, step + 1)
+    measured_fits(network, up_after(order[..step], is_protected), measure)
+    total_from_fits(network, order, measure, is_protected, step + 1)
   }
 }
