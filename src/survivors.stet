@@ -102,7 +102,7 @@ fn Survivors.connect(edit self, network: Network, a: Int, b: Int) {
 
   (small, large) = @pieces.separating(a, b) else return
   spec was = @pieces
-  joined = demand_between(network, @pieces, small, large)
+  joined = demand_between(network, @pieces, small, piece => piece == large)
   @pieces.merge(small, large)
   proof merge_holds_together(network.links, @is_up, was.piece_of, @pieces.piece_of, a, b)
   proof demand_after_merge(network, @is_up, was, @pieces.piece_of, small, large)
@@ -112,29 +112,41 @@ fn Survivors.connect(edit self, network: Network, a: Int, b: Int) {
   @largest = max(@largest, @pieces.size_of(large))
 }
 
-// Only looks at the small piece's members, so it costs about as much as merging the two.
-fn demand_between(network: Network, pieces: Pieces, small: Int, large: Int) -> Int {
+// Returns the demand between one piece and some others. It only looks at the one's members, so it
+// costs about as much as merging that piece into another.
+pub fn demand_between(
+  network: Network,
+  pieces: Pieces,
+  small: Int,
+  is_other: pure fn(Int) -> Bool,
+) -> Int {
   proved require pieces.piece_of.size == network.node_count,
     0 <= small < network.node_count,
-    small != large
-  claim result == demand_into(network, pieces.members[small], pieces.piece_of, large)
+    not is_other(small)
+  claim result == demand_into(network, pieces.members[small], pieces.piece_of, is_other)
 
   var total = 0
   for at, node in pieces.members[small] {
-    invariant total == demand_into(network, pieces.members[small][..at], pieces.piece_of, large)
+    invariant total == demand_into(network, pieces.members[small][..at], pieces.piece_of, is_other)
 
-    proof demand_from_one_more(network, pieces.members[small][..at], node, pieces.piece_of, large)
-    proof demand_into_fits(network, pieces.members[small][..at] + [node], pieces.piece_of, large)
+    proof demand_from_one_more(
+      network,
+      pieces.members[small][..at],
+      node,
+      pieces.piece_of,
+      is_other,
+    )
+    proof demand_into_fits(network, pieces.members[small][..at] + [node], pieces.piece_of, is_other)
     spec before = total
     for index, demand in network.demands_at[node] {
       invariant total
         == before + network.demands_at[node][..index].sum(
-          it => amount_from(it, node, pieces.piece_of, large)
+          it => amount_from(it, node, pieces.piece_of, is_other)
         )
 
-      proof amounts_from_grow(network, node, index + 1, pieces.piece_of, large)
+      proof amounts_from_grow(network, node, index + 1, pieces.piece_of, is_other)
       far_end = if demand.from == node { demand.to } else { demand.from }
-      if pieces.piece_of[far_end] == large { total += demand.amount }
+      if is_other(pieces.piece_of[far_end]) { total += demand.amount }
     }
   }
 

@@ -30,31 +30,57 @@ spec fn demand_within(network: Network, is_up: [Bool], piece_of: [Int]) -> Int {
   network.demands.sum(it => amount_within(it, is_up, piece_of))
 }
 
-// A demand's amount, if one end is among these nodes and the other is in the piece.
-spec fn amount_into(demand: Demand, nodes: [Int], piece_of: [Int], piece: Int) -> Int {
-  goes_in = nodes.has(demand.from) and piece_of.get(demand.to) == piece
-  comes_out = nodes.has(demand.to) and piece_of.get(demand.from) == piece
+// Whether a node is in one of the pieces that pass a test.
+spec fn is_among(piece_of: [Int], node: Int, passes: fn(Int) -> Bool) -> Bool {
+  0 <= node < piece_of.size and passes(piece_of[node])
+}
+
+// A demand's amount, if one end is among these nodes and the other is in one of the other pieces.
+spec fn amount_into(
+  demand: Demand,
+  nodes: [Int],
+  piece_of: [Int],
+  is_other: fn(Int) -> Bool,
+) -> Int {
+  goes_in = nodes.has(demand.from) and is_among(piece_of, demand.to, is_other)
+  comes_out = nodes.has(demand.to) and is_among(piece_of, demand.from, is_other)
   if goes_in or comes_out { demand.amount } else { 0 }
 }
 
-spec fn demand_into(network: Network, nodes: [Int], piece_of: [Int], piece: Int) -> Int {
-  network.demands.sum(it => amount_into(it, nodes, piece_of, piece))
+pub spec fn demand_into(
+  network: Network,
+  nodes: [Int],
+  piece_of: [Int],
+  is_other: fn(Int) -> Bool,
+) -> Int {
+  network.demands.sum(it => amount_into(it, nodes, piece_of, is_other))
 }
 
 proof fn served_fits(network: Network, is_up: [Bool], piece_of: [Int]) {
   claim 0 <= demand_within(network, is_up, piece_of) <= Int.max_value()
 }
 
-proof fn demand_into_fits(network: Network, nodes: [Int], piece_of: [Int], piece: Int) {
-  claim 0 <= demand_into(network, nodes, piece_of, piece) <= Int.max_value()
+proof fn demand_into_fits(
+  network: Network,
+  nodes: [Int],
+  piece_of: [Int],
+  is_other: fn(Int) -> Bool,
+) {
+  claim 0 <= demand_into(network, nodes, piece_of, is_other) <= Int.max_value()
 }
 
 // No amount is negative, so the first few add up to no more than all of them.
-proof fn amounts_from_grow(network: Network, node: Int, count: Int, piece_of: [Int], piece: Int) {
+proof fn amounts_from_grow(
+  network: Network,
+  node: Int,
+  count: Int,
+  piece_of: [Int],
+  is_other: fn(Int) -> Bool,
+) {
   require 0 <= node < network.node_count, 0 <= count <= network.demands_at[node].size
   claim 0
-    <= network.demands_at[node][..count].sum(it => amount_from(it, node, piece_of, piece))
-    <= network.demands_at[node].sum(it => amount_from(it, node, piece_of, piece))
+    <= network.demands_at[node][..count].sum(it => amount_from(it, node, piece_of, is_other))
+    <= network.demands_at[node].sum(it => amount_from(it, node, piece_of, is_other))
 }
 
 proof fn demand_after_return(
@@ -76,19 +102,19 @@ proof fn demand_from_one_more(
   nodes: [Int],
   node: Int,
   piece_of: [Int],
-  piece: Int,
+  is_other: fn(Int) -> Bool,
 ) {
   require 0 <= node < network.node_count, not nodes.has(node)
-  require every other in nodes + [node] { piece_of.get(other) != piece }
-  claim demand_into(network, nodes + [node], piece_of, piece)
-    == demand_into(network, nodes, piece_of, piece)
-      + network.demands_at[node].sum(it => amount_from(it, node, piece_of, piece))
+  require every other in nodes + [node] { not is_among(piece_of, other, is_other) }
+  claim demand_into(network, nodes + [node], piece_of, is_other)
+    == demand_into(network, nodes, piece_of, is_other)
+      + network.demands_at[node].sum(it => amount_from(it, node, piece_of, is_other))
 }
 
-// The amount of a demand at this node, if its other end is in the piece.
-spec fn amount_from(demand: Demand, node: Int, piece_of: [Int], piece: Int) -> Int {
+// The amount of a demand at this node, if its far end is in one of the other pieces.
+spec fn amount_from(demand: Demand, node: Int, piece_of: [Int], is_other: fn(Int) -> Bool) -> Int {
   far_end = if demand.from == node { demand.to } else { demand.from }
-  if piece_of.get(far_end) == piece { demand.amount } else { 0 }
+  if is_among(piece_of, far_end, is_other) { demand.amount } else { 0 }
 }
 
 proof fn demand_after_merge(
@@ -106,7 +132,7 @@ proof fn demand_after_merge(
     is_merged(was.piece_of, now, small, large)
   claim demand_within(network, is_up, now)
     == demand_within(network, is_up, was.piece_of)
-      + demand_into(network, was.members[small], was.piece_of, large)
+      + demand_into(network, was.members[small], was.piece_of, piece => piece == large)
 }
 
 proof fn largest_after_return(
