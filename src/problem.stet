@@ -12,6 +12,9 @@ pub type Problem =
   | bad_pick_count(Int)
   | no_curves
   | uneven_curves
+  // A node, and the cost that it was offered at.
+  | bad_cost(Int, Int)
+  | repeated_offer(Int)
 
 Problem is Shown {
   fn text(self) -> Text {
@@ -27,6 +30,8 @@ Problem is Shown {
       :bad_pick_count(count) => "the number of picks has to be 0 or more, and not {count}"
       :no_curves => "there are no curves to summarize"
       :uneven_curves => "the curves have different numbers of steps"
+      :bad_cost(node, cost) => "the cost of node {node} has to be 1 or more, and not {cost}"
+      :repeated_offer(node) => "node {node} is offered twice"
     }
   }
 }

@@ -110,4 +110,6 @@ test message {
   :bad_pick_count(-1)    => "the number of picks has to be 0 or more, and not -1"
   :no_curves             => "there are no curves to summarize"
   :uneven_curves         => "the curves have different numbers of steps"
+  :bad_cost(2, 0)        => "the cost of node 2 has to be 1 or more, and not 0"
+  :repeated_offer(2)     => "node 2 is offered twice"
 }
