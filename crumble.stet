@@ -5,16 +5,18 @@ pub module
 must only panic explicitly
 must terminate
 
-part src/replay, src/orders, src/summary, src/protection, src/proofs/crumble
+part src/replay, src/orders, src/summary, src/protection, src/plans, src/proofs/crumble
 
 import random
 import ./src/direct_count { flags, is_at_most, is_direct_count, total_from, total_over, up_after }
 import ./src/failures { are_nodes, check_order, is_order, mark, spared, step_back }
 import ./src/gains { add_gains }
 import ./src/network as networks { degree }
+import ./src/offers as offering { check_offers, is_ahead }
 import ./src/problem
 import ./src/proofs/routes { counts_stay_up, total_from_fits }
 import ./src/survivors as surviving { Survivors, counts_are_direct, value_of }
+import ./src/trials { add_trial_gains }
 
 pub type Network = networks.Network
 pub type Link = networks.Link
@@ -22,6 +24,9 @@ pub type Demand = networks.Demand
 pub type Problem = problem.Problem
 pub type Point = surviving.Point
 pub type Measure = surviving.Measure
+pub type Offer = offering.Offer
+pub type PlanPick = offering.PlanPick
+pub type Way = offering.Way
 
 // A total over fewer than 2^63 points fits in an i128. No 64-bit machine has room for more, but the
 // prover can't know that, so this is the one panic that's left.

@@ -15,6 +15,7 @@ pub type Problem =
   // A node, and the cost that it was offered at.
   | bad_cost(Int, Int)
   | repeated_offer(Int)
+  | bad_budget(Int)
 
 Problem is Shown {
   fn text(self) -> Text {
@@ -32,6 +33,7 @@ Problem is Shown {
       :uneven_curves => "the curves have different numbers of steps"
       :bad_cost(node, cost) => "the cost of node {node} has to be 1 or more, and not {cost}"
       :repeated_offer(node) => "node {node} is offered twice"
+      :bad_budget(budget) => "a budget of {budget} is negative"
     }
   }
 }

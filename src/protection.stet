@@ -104,8 +104,6 @@ fn check_orders(network: Network, orders: [List<Int>]) fails Problem {
   if orders.sum(order => i128(order.size + 1)) > Int.max_value() { more_than_memory_holds() }
 }
 
-// Every gain is worked out afresh, since protecting one node can raise another's as well as lower
-// it.
 fn best_pick(network: Network, orders: [List<Int>], is_protected: [Bool]) -> Pick? {
   proved require is_protected.size == network.node_count, points_in(orders) <= Int.max_value()
   proved require every order in orders { is_order(network.node_count, order) }
@@ -115,21 +113,52 @@ fn best_pick(network: Network, orders: [List<Int>], is_protected: [Bool]) -> Pic
     gains_nothing(network, orders, is_protected)
   }
 
+  largest_gain(gains_of(network, orders, :pairs, is_protected, all_nodes(network)))
+}
+
+// Returns gains by node, for at least these nodes. Every gain is worked out afresh for each pick,
+// since protecting one node can raise another's as well as lower it.
+fn gains_of(
+  network: Network,
+  orders: [List<Int>],
+  measure: Measure,
+  is_protected: [Bool],
+  nodes: [Int],
+) -> List<i128> {
+  proved require is_protected.size == network.node_count, points_in(orders) <= Int.max_value()
+  proved require every order in orders { is_order(network.node_count, order) }
+  proved require are_nodes(network.node_count, nodes)
+  claim result.size == network.node_count
+  claim every node in nodes {
+    result[node] == gain_over(network, orders, measure, is_protected, node)
+  }
+
   var gains = List.filled(network.node_count, i128(0))
   for at, order in orders {
+    invariant gains.size == network.node_count
     invariant every node, gain in gains {
-      gain == gain_over(network, orders[..at], is_protected, node)
+      is_found = measure is :pairs or nodes.has(node)
+      gain
+        == if is_found {
+          gain_over(network, orders[..at], measure, is_protected, node)
+        } else {
+          0
+        }
     }
 
     prove every node, gain in gains { -(1 << 126) <= gain <= 1 << 126 } by {
-      total_over_fits(network, orders, :pairs, is_protected, at)
-      total_over_fits(network, orders, :pairs, is_protected.with_item_at(node, true), at)
+      total_over_fits(network, orders, measure, is_protected, at)
+      total_over_fits(network, orders, measure, is_protected.with_item_at(node, true), at)
     }
 
-    add_gains(network, order, is_protected, edit gains)
+    match measure {
+      :pairs => add_gains(network, order, is_protected, edit gains)
+      :largest | :served =>
+        add_trial_gains(network, order, measure, is_protected, nodes, edit gains)
+    }
   }
 
-  largest_gain(gains)
+  gains
 }
 
 fn largest_gain(gains: [i128]) -> Pick? {
@@ -156,11 +185,17 @@ spec fn with_picks(network: Network, protected: [Int], picks: [Pick]) -> [Bool] 
   flags(network, protected + picks.map(pick => pick.node))
 }
 
-// What protecting a node as well would add to the connected pairs, counted directly.
-spec fn gain_over(network: Network, orders: [List<Int>], is_protected: [Bool], node: Int) -> Int {
+// What protecting a node as well would add to a measure's total, counted directly.
+spec fn gain_over(
+  network: Network,
+  orders: [List<Int>],
+  measure: Measure,
+  is_protected: [Bool],
+  node: Int,
+) -> Int {
   if not 0 <= node < is_protected.size { return 0 }
-  total_over(network, orders, :pairs, is_protected.with_item_at(node, true))
-    - total_over(network, orders, :pairs, is_protected)
+  total_over(network, orders, measure, is_protected.with_item_at(node, true))
+    - total_over(network, orders, measure, is_protected)
 }
 
 // Whether the pick has its true gain, which is above 0, and no node has more, nor a lower one as
@@ -169,9 +204,9 @@ spec fn is_best(network: Network, orders: [List<Int>], is_protected: [Bool], pic
   opaque
   0 <= pick.node < network.node_count
     and 0 < pick.gain
-    and pick.gain == gain_over(network, orders, is_protected, pick.node)
+    and pick.gain == gain_over(network, orders, :pairs, is_protected, pick.node)
     and every node in 0..network.node_count {
-      gain = gain_over(network, orders, is_protected, node)
+      gain = gain_over(network, orders, :pairs, is_protected, node)
       if node < pick.node { gain < pick.gain } else { gain <= pick.gain }
     }
 }
@@ -194,7 +229,9 @@ spec fn are_new(protected: [Int], picks: [Pick]) -> Bool {
 }
 
 spec fn gains_nothing(network: Network, orders: [List<Int>], is_protected: [Bool]) -> Bool {
-  every node in 0..network.node_count { gain_over(network, orders, is_protected, node) <= 0 }
+  every node in 0..network.node_count {
+    gain_over(network, orders, :pairs, is_protected, node) <= 0
+  }
 }
 
 spec fn is_first_largest(gains: [i128], best: Pick?) -> Bool {

@@ -1,5 +1,6 @@
 import crumble {
-  Demand, Link, Network, Problem, order_by, protect, random_orders, replay, total_pairs,
+  Demand, Link, Network, Offer, Problem, order_by, plan, protect, random_orders, replay,
+  total_pairs,
 }
 import random
 import ./model { chain }
@@ -20,9 +21,10 @@ fn problem_of(call: fn() fails Problem) -> Problem? {
 
 test "a refused order or protection names a node that's at fault" (nodes: Nodes, others: Nodes) {
   (order, protected) = (nodes.map(node => Int(node)), others.map(node => Int(node)))
-  problem = match each(0..3) {
+  problem = match each(0..4) {
     0 => problem_of(() => { _ = replay(chain(4), order, protected) })
     1 => problem_of(() => { _ = total_pairs(chain(4), [[0], order], protected) })
+    2 => problem_of(() => { _ = plan(chain(4), [[0], order], :served, [], 0, protected) })
     else => problem_of(() => { _ = protect(chain(4), [[0], order], 2, protected) })
   }
 
@@ -73,6 +75,18 @@ test "any whole number is accepted where it makes sense, and refused elsewhere" 
     _ = Network(4, [], [Demand { from: 0, to: 1, amount: number }])
   }) == (number >= 0)
 
+  offers = [Offer { node: 1, cost: 1 }]
+  expect is_accepted(() => { _ = plan(network, [[number]], :largest, offers, 1, [number]) })
+    == is_node
+  expect is_accepted(() => { _ = plan(network, [[1]], :largest, offers, number) }) == (number >= 0)
+  expect is_accepted(() => {
+    _ = plan(network, [[1]], :largest, [Offer { node: number, cost: 1 }], 1)
+  }) == is_node
+
+  expect is_accepted(() => {
+    _ = plan(network, [[1]], :largest, [Offer { node: 1, cost: number }], Int.max_value())
+  }) == (number >= 1)
+
   // The counts that are left out make sense, but could fill the memory.
   is_small = 0 <= number <= 100
   if not 100 < number <= 1 << 32 {
@@ -112,4 +126,5 @@ test message {
   :uneven_curves         => "the curves have different numbers of steps"
   :bad_cost(2, 0)        => "the cost of node 2 has to be 1 or more, and not 0"
   :repeated_offer(2)     => "node 2 is offered twice"
+  :bad_budget(-1)        => "a budget of -1 is negative"
 }

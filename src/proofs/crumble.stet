@@ -119,5 +119,5 @@ proof fn one_more_pick(network: Network, protected: [Int], picks: [Pick], pick: 
 proof fn best_is_new(network: Network, orders: [List<Int>], is_protected: [Bool], pick: Pick) {
   require is_protected.size == network.node_count, is_best(network, orders, is_protected, pick)
   claim is_protected.get(pick.node) == false
-    and pick.gain == gain_over(network, orders, is_protected, pick.node)
+    and pick.gain == gain_over(network, orders, :pairs, is_protected, pick.node)
 }

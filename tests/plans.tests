@@ -1,0 +1,123 @@
+import crumble { Demand, Measure, Network, Offer, Plan, PlanPick, Way, plan, protect, total }
+import ./model { chain }
+
+fn offers_of(costs: [(Int, Int)]) -> List<Offer> {
+  costs.map(((node, cost)) => Offer { node, cost })
+}
+
+// Each pick is a node, its cost and its gain.
+fn plan_of(way: Way, picks: [(Int, Int, i128)], spent: Int, totals: (i128, i128)) -> Plan {
+  Plan {
+    way,
+    picks: picks.map(((node, cost, gain)) => PlanPick { node, cost, gain }),
+    spent,
+    total_before: totals.0,
+    total_after: totals.1,
+  }
+}
+
+// Each node has a demand to itself, and an order in which it alone fails, so it gains its amount.
+fn lone_plan(amounts: [Int], costs: [(Int, Int)], budget: Int) -> Plan {
+  demands = List.filled_by(amounts.size, at => Demand { from: at, to: at, amount: amounts[at] })
+  orders = List<List<Int>>.filled_by(amounts.size, node => [node])
+  plan(Network(amounts.size, [], demands), orders, :served, offers_of(costs), budget)
+}
+
+fn row_of_seven() -> Network {
+  Network(7, chain(7).links, [Demand { from: 5, to: 6, amount: 10 }])
+}
+
+const row_orders: List<List<Int>> = [[1, 3], [6, 2]]
+const row_offers: List<Offer> = List.filled_by(7, node => Offer { node, cost: 1 })
+
+test "the measure decides which node is picked" {
+  (measure, node, gain, before, after) = each(
+    (Measure.largest, 2, 3, 31, 34),
+    (Measure.pairs, 1, 14, 74, 88),
+    (Measure.served, 6, 20, 40, 60),
+  )
+  expect plan(row_of_seven(), row_orders, measure, row_offers, 1)
+    == plan_of(:by_value, [(node, 1, gain)], 1, (before, after))
+  expect total(row_of_seven(), row_orders, measure) == before
+  expect total(row_of_seven(), row_orders, measure, [node]) == after
+}
+
+test "a bargain doesn't crowd out the node that matters" {
+  costs = [(0, 1), (1, 100)]
+  expect lone_plan([2, 100], costs, 100) == plan_of(:by_gain, [(1, 100, 100)], 100, (306, 406))
+  expect lone_plan([2, 100], costs, 101)
+    == plan_of(:by_value, [(0, 1, 2), (1, 100, 100)], 101, (306, 408))
+}
+
+test "an offer that doesn't fit is passed over" {
+  (amounts, costs) = ([60, 50, 50, 3], [(3, 1), (2, 5), (1, 5), (0, 10)])
+  expect lone_plan(amounts, costs, 10)
+    == plan_of(:by_value, [(1, 5, 50), (2, 5, 50)], 10, (1141, 1241))
+  expect lone_plan(amounts, costs, 9)
+    == plan_of(:by_value, [(1, 5, 50), (3, 1, 3)], 6, (1141, 1194))
+}
+
+test "one pick opens the way for another" {
+  network = Network(5, chain(5).links, [Demand { from: 0, to: 4, amount: 10 }])
+  both = offers_of([(1, 2), (3, 1)])
+  expect plan(network, [[1, 3]], :served, both, 3)
+    == plan_of(:by_value, [(1, 2, 10), (3, 1, 10)], 3, (10, 30))
+  expect plan(network, [[1, 3]], :served, offers_of([(3, 1)]), 3)
+    == plan_of(:by_value, [], 0, (10, 10))
+  expect plan(network, [[1, 3]], :served, both, 3, protected: [1])
+    == plan_of(:by_value, [(3, 1, 10)], 1, (20, 30))
+}
+
+test "a tie in value goes to the larger gain, and then to the lower node" {
+  expect lone_plan([4, 8, 8], [(0, 1), (1, 2), (2, 2)], 5)
+    == plan_of(:by_value, [(1, 2, 8), (2, 2, 8), (0, 1, 4)], 5, (100, 120))
+}
+
+test "of two plans that gain the same, the cheaper is returned" {
+  expect lone_plan([1, 3, 4], [(0, 2), (1, 2), (2, 3)], 4)
+    == plan_of(:by_gain, [(2, 3, 4)], 3, (40, 44))
+}
+
+test "very large gains and costs are ranked exactly" {
+  big = 1 << 62
+  demands = [Demand { from: 0, to: 0, amount: big - 2 }, Demand { from: 1, to: 1, amount: big - 1 }]
+  orders = List<List<Int>>.filled_by(64, at => [at % 2])
+  offers = offers_of([(0, big - 3), (1, big - 2)])
+  picks = [(0, big - 3, i128(32) * (big - 2)), (1, big - 2, i128(32) * (big - 1))]
+  whole = i128(big - 2) + (big - 1)
+  expect plan(Network(2, [], demands), orders, :served, offers, Int.max_value())
+    == plan_of(:by_value, picks, Int.max_value() - 4, (96 * whole, 128 * whole))
+}
+
+test "the costs may add up to more than an Int holds" {
+  most = Int.max_value()
+  expect lone_plan([1, 3, 2], [(0, most), (1, most), (2, most)], most)
+    == plan_of(:by_value, [(1, most, 3)], most, (30, 33))
+}
+
+test "with no money, offers or orders, the plan is empty" {
+  network = row_of_seven()
+  expect plan(network, row_orders, :pairs, row_offers, 0) == plan_of(:by_value, [], 0, (74, 74))
+  expect plan(network, row_orders, :pairs, [], 1) == plan_of(:by_value, [], 0, (74, 74))
+  expect plan(network, [], :pairs, row_offers, 1) == plan_of(:by_value, [], 0, (0, 0))
+  expect plan(Network(0, []), [[]], each(Measure.all), [], 1) == plan_of(:by_value, [], 0, (0, 0))
+}
+
+test "with plenty of money and equal costs, a plan for pairs makes protect's picks" {
+  made = plan(row_of_seven(), row_orders, :pairs, row_offers, Int.max_value())
+  expect made == plan_of(:by_value, [(1, 1, 14), (3, 1, 15), (2, 1, 11), (6, 1, 12)], 4, (74, 126))
+  expect made.picks.map(it => (it.node, it.gain))
+    == protect(row_of_seven(), row_orders, 7).map(it => (it.node, it.gain))
+}
+
+test "bad input is refused, even with no money" {
+  (network, measure) = (row_of_seven(), each(Measure.all))
+  expect plan(network, row_orders, measure, offers_of([(2, 0)]), 0) fails :bad_cost(2, 0)
+  expect plan(network, row_orders, measure, offers_of([(2, -1)]), 0) fails :bad_cost(2, -1)
+  expect plan(network, row_orders, measure, offers_of([(2, 0)]), 0, [2]) fails :bad_cost(2, 0)
+  expect plan(network, row_orders, measure, offers_of([(7, 1)]), 0) fails :unknown_node(7)
+  expect plan(network, row_orders, measure, offers_of([(2, 1), (2, 1)]), 0) fails :repeated_offer(2)
+  expect plan(network, [[1, 1]], measure, row_offers, 0) fails :repeated_node(1)
+  expect plan(network, row_orders, measure, row_offers, 0, [7]) fails :unknown_node(7)
+  expect plan(network, row_orders, measure, row_offers, -1) fails :bad_budget(-1)
+}
