@@ -1,6 +1,8 @@
 // A slow, plain version of the package, written from the spec, and small networks to try it on.
 
-import crumble { Demand, Drop, Link, Measure, Network, Point, Spread, Summary }
+import crumble {
+  Demand, Drop, Link, Measure, Network, Offer, Plan, PlanPick, Point, Spread, Summary, Way,
+}
 import random
 
 // Counts a point from nothing, by searching outward from each node that's up.
@@ -144,4 +146,38 @@ pub fn direct_total(
   protected: [Int],
 ) -> Int {
   orders.sum(order => direct_values(network, order, measure, protected).sum())
+}
+
+// Makes one way's plan, counting each offer's gain from nothing for each pick. The gains and costs
+// have to be small enough for an F64 to tell their quotients apart.
+pub fn direct_plan(
+  network: Network,
+  orders: [List<Int>],
+  measure: Measure,
+  offers: [Offer],
+  budget: Int,
+  already: [Int],
+  way: Way,
+) -> Plan {
+  var protected = copy already, picks = List<PlanPick>()
+  loop {
+    spent = picks.sum(it => it.cost)
+    total = direct_total(network, orders, measure, protected)
+    choices = offers
+      .map(it => PlanPick {
+        node: it.node,
+        cost: it.cost,
+        gain: direct_total(network, orders, measure, protected + [it.node]) - total,
+      })
+      .filter(it => it.gain > 0 and spent + it.cost <= budget)
+    best = match way {
+      :by_value => choices.max_by(it => (F64(it.gain) / F64(it.cost), it.gain, -it.node))
+      :by_gain => choices.max_by(it => (it.gain, -it.cost, -it.node))
+    }
+
+    total_before = direct_total(network, orders, measure, already)
+    pick = best else return Plan { way, picks, spent, total_before, total_after: total }
+    protected.push(pick.node)
+    picks.push(pick)
+  }
 }

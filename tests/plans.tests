@@ -1,5 +1,6 @@
 import crumble { Demand, Measure, Network, Offer, Plan, PlanPick, Way, plan, protect, total }
-import ./model { chain }
+import random
+import ./model { chain, direct_plan, direct_total, random_network, random_nodes }
 
 fn offers_of(costs: [(Int, Int)]) -> List<Offer> {
   costs.map(((node, cost)) => Offer { node, cost })
@@ -120,4 +121,33 @@ test "bad input is refused, even with no money" {
   expect plan(network, [[1, 1]], measure, row_offers, 0) fails :repeated_node(1)
   expect plan(network, row_orders, measure, row_offers, 0, [7]) fails :unknown_node(7)
   expect plan(network, row_orders, measure, row_offers, -1) fails :bad_budget(-1)
+}
+
+// Costs are few and small, so that ties are common, and so are offers that no longer fit.
+test "a plan is the better of the two that direct counts give" (seed: u32) {
+  var rng = random.new(seed), orders = List<List<Int>>()
+  measure = each(Measure.all)
+  network = random_network(edit rng, rng.between(1, 7))
+  for _ in 0..rng.between(1, 3) { orders.push(random_nodes(edit rng, network.node_count)) }
+  protected = copy random_nodes(edit rng, network.node_count).first_items(rng.below(2))
+  var offers = List<Offer>()
+  for node in random_nodes(edit rng, network.node_count) {
+    offers.push(Offer { node, cost: rng.between(1, 5) })
+  }
+
+  budget = rng.below(10)
+  by_value = direct_plan(network, orders, measure, offers, budget, protected, :by_value)
+  by_gain = direct_plan(network, orders, measure, offers, budget, protected, :by_gain)
+  lead = by_gain.picks.sum(it => it.gain) - by_value.picks.sum(it => it.gain)
+  made = plan(network, orders, measure, offers, budget, protected)
+  if lead > 0 or (lead == 0 and by_gain.spent < by_value.spent) {
+    expect made == by_gain
+  } else {
+    expect made == by_value
+  }
+
+  expect plan(network, orders, measure, offers.reversed(), budget, protected) == made
+  for offer in offers.filter(it => it.cost <= budget) {
+    expect made.total_after >= direct_total(network, orders, measure, protected + [offer.node])
+  }
 }
