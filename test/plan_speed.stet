@@ -1,0 +1,43 @@
+// A plan of about ten picks has to take under 30 seconds on this grid, for each measure.
+
+import crumble { Demand, Link, Measure, Network, Offer }
+import random
+
+const side = 50
+const node_count = side * side
+
+data Mismatch { what: Text }
+
+fn confirm(holds: Bool, what: Str) {
+  if not holds { fail Mismatch { what } }
+}
+
+fn grid(edit rng: random.Rng) -> Network {
+  var links = List<Link>(), demands = List<Demand>()
+  for node in 0..node_count {
+    if node % side > 0 { links.push(Link { from: node, to: node - 1 }) }
+    if node >= side { links.push(Link { from: node, to: node - side }) }
+    (from, to) = (rng.below(node_count), rng.below(node_count))
+    demands.push(Demand { from, to, amount: rng.between(1, 100) })
+  }
+
+  Network(node_count, links, demands)
+}
+
+fn main() {
+  var rng = random.new(1), offers = List<Offer>()
+  network = grid(edit rng)
+  orders = crumble.random_orders(network, 100, edit rng).map(order => copy order[..250])
+  for node in 0..node_count { offers.push(Offer { node, cost: rng.between(9, 11) }) }
+
+  for measure in Measure.all {
+    start = Clock.monotonic()
+    plan = crumble.plan(network, orders, measure, offers, 100)
+    time = Clock.monotonic() - start
+    Console.print("{measure.name}: {plan.picks.size} picks in {time}")
+    confirm(time < 30s and plan.picks.size >= 9, "the time for {measure.name}")
+
+    total = crumble.total(network, orders, measure, plan.picks.map(pick => pick.node))
+    confirm(plan.total_after == total, "the total for {measure.name}")
+  }
+}
