@@ -1,11 +1,11 @@
 # crumble
-Shows whether a network degrades gently or collapses all at once. Give it a graph and some orders in which nodes fail, and it measures the largest piece, the connected pairs and the demand that's still served after every failure. It summarizes those curves, finds the sharpest drop, and picks a few nodes to reinforce so that the most pairs stay connected.
+Shows whether a network degrades gently or collapses all at once. Give it a graph and some orders in which nodes fail, and it measures the largest piece, the connected pairs and the demand that's still served after every failure. It summarizes those curves, finds the sharpest drop, and picks a few nodes to reinforce so that the most pairs stay connected. It also plans reinforcements within a budget, for the measure that you choose.
 
 ## Using it
 Add it to your project with `stet add PATH/TO/crumble local/crumble`.
 
 ```stet
-import local/crumble { Demand, Link, Network }
+import local/crumble { Demand, Link, Network, Offer }
 import random
 
 fn main() {
@@ -29,6 +29,16 @@ fn main() {
   for pick in crumble.protect(network, orders, 2) {
     Console.print("protect node {pick.node}, to gain {pick.gain}")
   }
+
+  // There's 10 to spend on keeping the demand served, and only these nodes can be reinforced.
+  costs = [(0, 4), (2, 3), (3, 8), (4, 3), (6, 5)]
+  offers = costs.map(((node, cost)) => Offer { node, cost })
+  plan = crumble.plan(network, orders, :served, offers, 10)
+  for pick in plan.picks {
+    Console.print("pay {pick.cost} for node {pick.node}, to gain {pick.gain}")
+  }
+
+  Console.print("{plan.spent} spent takes the total from {plan.total_before} to {plan.total_after}")
 }
 ```
 ```text
@@ -38,9 +48,13 @@ largest 3, pairs 4, served 0
 at worst, node 3 costs 15 pairs
 protect node 2, to gain 9280
 protect node 3, to gain 13844
+pay 3 for node 2, to gain 12000
+pay 3 for node 4, to gain 16040
+pay 4 for node 0, to gain 28040
+10 spent takes the total from 53280 to 109360
 ```
 
-demo/main.stet is a longer example, which charts how three towns in a valley fall apart.
+demo/main.stet is a longer example, which charts how three towns in a valley fall apart, and plans how to spend a budget on them.
 
 | Call | What it does |
 |-|-|
@@ -53,12 +67,16 @@ demo/main.stet is a longer example, which charts how three towns in a valley fal
 | `curve.value(step, measure)` | Reads one measure of one point. |
 | `summarize(curves, measure)` | For `:largest`, `:pairs` or `:served`, returns the lowest, mean and highest value at each point, the mean share that's kept, the step by which half is gone, and the sharpest drop. |
 | `sharpest_drop(curves, measure)` | Returns the one step, in any of the curves, that loses the most. |
-| `total_pairs(network, orders, protected = [])` | Adds up the connected pairs at every point of every order. |
+| `total(network, orders, measure, protected = [])` | Adds up a measure at every point of every order. |
+| `total_pairs(network, orders, protected = [])` | Is `total` for `:pairs`. |
 | `protect(network, orders, count, protected = [])` | Picks up to `count` more nodes, one at a time. Each is the one that raises `total_pairs` most, and that rise is its `gain`. |
+| `plan(network, orders, measure, offers, budget, protected = [])` | Spends up to `budget` on offered nodes, to raise the measure's `total`. Returns the `way` that it chose them, the `picks` in order with each one's `node`, `cost` and `gain`, the amount `spent`, and `total_before` and `total_after`. |
 
-Bad input, such as an unknown node, one that fails twice or a negative count, fails with a `Problem` that says what's wrong.
+Bad input, such as an unknown node, one that fails twice or is offered twice, a cost below 1 or a negative count or budget, fails with a `Problem` that says what's wrong.
 
-`protect` is greedy. Each pick is the best next one, but some other set of that size may do better. It also only knows the orders that you give it, so to judge a plan, replay fresh ones.
+`plan` makes two plans, one pick at a time, from the offers that gain more than 0 and fit the money left. `:by_value` takes the largest gain per unit of cost, and a tie goes to the larger gain. `:by_gain` takes the largest gain, and a tie goes to the lower cost. Any tie that's left goes to the lower node. You get the plan that gains more, or else the cheaper, or else the one by value. It may be empty. Nodes that are protected already cost nothing, and are never picked.
+
+`protect` and `plan` are greedy. Each pick is the best next one, but some other set of that size, or within the budget, may do better. Two nodes that only help together are never picked, for example. They also only know the orders that you give them, so to judge the picks, replay fresh ones.
 
 ## Speed
 A curve comes from one backward replay, in which pieces merge as nodes return. Each pick takes one more replay of each order, which finds the gains of all the nodes together. These times are for one order on one core, for a grid or a random graph with two links and one demand for each node.
@@ -69,9 +87,20 @@ A curve comes from one backward replay, in which pieces merge as nodes return. E
 | 100,000 | 40 ms | 0.2 s |
 | 1,000,000 | 1 s | 3 s |
 
-Two kinds of input take quadratic time.
+A plan replays each order once for each pick of each of its two ways. On a grid of 50 by 50 with 2,500 demands, every node on offer and 100 random orders cut to 250 failures, a plan of ten picks takes 0.3 s for pairs, 2 s for the largest piece and 4 s for demand.
 
-**Many failed nodes that each touch the same two or more pieces.** Each of those nodes is visited again at every later failure in any of the pieces but the largest. That slows only `protect`, and a pick can bring it about, so one pick may take far longer than the last.
+Three kinds of input take quadratic time, or more.
+
+**A plan for the largest piece or demand, with long orders and many offers.** At each step, it visits the links of each offered node that's down. For demand, it also visits the members and demands of each piece that the node touches, except the largest, so the worst case is cubic. To avoid it, cut the orders to the failures that you expect, or offer fewer nodes. These times are for a plan of one pick, over one random order in which every node of a grid fails.
+
+| Nodes | Offers | Largest piece | Demand |
+|-:|-:|-:|-:|
+| 2,500 | 2,500 | 0.2 s | 0.4 s |
+| 10,000 | 10,000 | 3 s | 9 s |
+| 40,000 | 40,000 | 72 s | 4 min |
+| 1,000,000 | 11 | 3 s | 3 s |
+
+**Many failed nodes that each touch the same two or more pieces.** Each of those nodes is visited again at every later failure in any of the pieces but the largest. That slows only `protect` and a plan for pairs, and a pick can bring it about, so one pick may take far longer than the last.
 
 | Network | Order | Time |
 |-|-|-:|

@@ -1,7 +1,8 @@
 // Three towns lie along a valley. Each is a grid of streets, and one junction joins it to the next.
-// This shows how the valley falls apart, and what four reinforced nodes would save.
+// This shows how the valley falls apart, what four reinforced nodes would save, and how to spend a
+// budget on keeping the demand served.
 
-import crumble { Demand, Link, Network }
+import crumble { Demand, Link, Network, Offer }
 import random
 
 const side = 6
@@ -66,6 +67,28 @@ fn report(title: Str, network: Network, orders: [List<Int>], protected: [Int] = 
   }
 }
 
+// A junction costs three times as much to reinforce as a street corner, and the last town's corners
+// can't be reinforced at all.
+fn offers(network: Network) -> List<Offer> {
+  var all = List.filled_by(first_junction - town_size, node => Offer { node, cost: 10 })
+  for node in first_junction..network.node_count { all.push(Offer { node, cost: 30 }) }
+  all
+}
+
+fn report_plan(network: Network, orders: [List<Int>], budget: Int) {
+  plan = crumble.plan(network, orders, :served, offers(network), budget)
+  Console.print("A plan for the demand served, with a budget of {budget}")
+  for pick in plan.picks {
+    share = F64(pick.gain) / F64(plan.total_before)
+    Console.print("  Node {pick.node} costs {pick.cost}, and adds {percent(share)}.")
+  }
+
+  Console.print(
+    "  It spends {plan.spent}, and the total goes from {plan.total_before} to {plan.total_after}."
+  )
+  Console.print("  Some other set within the budget may do better.")
+}
+
 fn main() {
   network = valley()
   var rng = random.new(7)
@@ -86,4 +109,5 @@ fn main() {
     orders,
     picks.map(it => it.node),
   )
+  report_plan(network, orders, 80)
 }
