@@ -112,3 +112,25 @@ pub spec fn total_over(
 ) -> Int {
   orders.sum(order => total_from(network, order, measure, is_protected, 0))
 }
+
+// What a node would add to a measure if it came back now.
+pub spec fn gain_now(network: Network, is_up: [Bool], measure: Measure, node: Int) -> Int {
+  opaque
+  if not 0 <= node < is_up.size { return 0 }
+  measured(network, is_up.with_item_at(node, true), measure) - measured(network, is_up, measure)
+}
+
+// What protecting a node as well would add to a measure, from one point of an order on.
+pub spec fn gain_from(
+  network: Network,
+  order: [Int],
+  measure: Measure,
+  is_protected: [Bool],
+  node: Int,
+  step: Int,
+) -> Int {
+  opaque
+  if not 0 <= node < is_protected.size { return 0 }
+  total_from(network, order, measure, is_protected.with_item_at(node, true), step)
+    - total_from(network, order, measure, is_protected, step)
+}

@@ -3,13 +3,13 @@
 part proofs/gains
 
 import ./counting { pairs_add }
-import ./direct_count { connected_pairs, is_connected, total_from, up_after }
-import ./failures { is_order, order_is_short, spared }
+import ./direct_count { gain_from, gain_now, is_connected, up_after }
+import ./failures { is_order, order_is_short, spared, step_back }
 import ./network { Link, Network, is_linked, max_nodes }
 import ./pieces { is_merged }
 import ./proofs/routes {
-  are_exact, hold_links, hold_together, link_connects, merge_holds_together, only_merges,
-  pieces_count_pairs, return_holds_together, routes_chain,
+  are_exact, gain_at_point, hold_links, hold_together, link_connects, merge_holds_together,
+  only_merges, pieces_count_pairs, return_holds_together, routes_chain,
 }
 import ./prospects { Prospects, is_apart, pairs_apart }
 import ./survivors { Survivors }
@@ -22,7 +22,7 @@ pub fn add_gains(network: Network, order: [Int], is_protected: [Bool], edit tota
   proved require every total in totals { -(1 << 126) <= total <= 1 << 126 }
   claim totals.size == n
   claim every v in 0..n {
-    totals[v] == (old totals)[v] + gain_from(network, order, is_protected, v, 0)
+    totals[v] == (old totals)[v] + gain_from(network, order, :pairs, is_protected, v, 0)
   }
 
   proof order_is_short(n, order)
@@ -41,10 +41,20 @@ pub fn add_gains(network: Network, order: [Int], is_protected: [Bool], edit tota
     // A node's gain is kept in its prospect while it's down, and moves to its total as it returns.
     invariant every v in 0..n {
       pending = if is_up[v] { 0 } else { prospects.exact_gain(v) }
-      totals[v] + pending == (old totals)[v] + gain_from(network, order, is_protected, v, step + 1)
+      totals[v] + pending
+        == (old totals)[v] + gain_from(network, order, :pairs, is_protected, v, step + 1)
     }
 
+    proof step_back(order, is_protected, step)
     pass_step(network, is_up, edit prospects)
+    prove every v in 0..n {
+      pending = if is_up[v] { 0 } else { prospects.exact_gain(v) }
+      totals[v] + pending
+        == (old totals)[v] + gain_from(network, order, :pairs, is_protected, v, step + 1)
+    } by {
+      gain_at_point(network, order, :pairs, is_protected, v, step + 1)
+    }
+
     if is_protected[node] { continue }
     prove not is_up[node] and -(1 << 126) <= totals[node] <= 1 << 126
     totals[node] += prospects.gain(node)
@@ -52,9 +62,10 @@ pub fn add_gains(network: Network, order: [Int], is_protected: [Bool], edit tota
   }
 
   prove every v in 0..n {
-    gain_from(network, order, is_protected, v, 0) == gain_from(network, order, is_protected, v, 1)
+    gain_from(network, order, :pairs, is_protected, v, 0)
+      == gain_from(network, order, :pairs, is_protected, v, 1)
   } by {
-    gain_at_point(network, order, is_protected, v, 0)
+    gain_at_point(network, order, :pairs, is_protected, v, 0)
   }
 }
 
@@ -90,12 +101,14 @@ fn pass_step(network: Network, is_up: [Bool], edit prospects: Prospects) {
     and prospects.growth.time == old prospects.growth.time + 1
   claim every v in 0..is_up.size {
     is_up[v]
-      or prospects.exact_gain(v) == (old prospects).exact_gain(v) + gain_now(network, is_up, v)
+      or prospects.exact_gain(v)
+        == (old prospects).exact_gain(v) + gain_now(network, is_up, :pairs, v)
   }
 
   prove every v in 0..is_up.size {
     is_up[v]
-      or pairs_apart(prospects.piece_of(), prospects.touched(v)) == gain_now(network, is_up, v)
+      or pairs_apart(prospects.piece_of(), prospects.touched(v))
+        == gain_now(network, is_up, :pairs, v)
   } by {
     return_joins_borders(network, is_up, prospects.piece_of(), v, prospects.touched(v))
   }
@@ -192,18 +205,4 @@ fn touch_neighbors(
   }
 
   proof borders_after_return(network.links, known, was.piece_of(), node)
-}
-
-// What protecting a node as well would add to the connected pairs, from one point of an order on.
-pub spec fn gain_from(
-  network: Network,
-  order: [Int],
-  is_protected: [Bool],
-  node: Int,
-  step: Int,
-) -> Int {
-  opaque
-  if not 0 <= node < is_protected.size { return 0 }
-  total_from(network, order, :pairs, is_protected.with_item_at(node, true), step)
-    - total_from(network, order, :pairs, is_protected, step)
 }

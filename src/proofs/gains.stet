@@ -3,7 +3,7 @@
 part of gains
 
 // Whether node v is in node x's piece, or is linked to one of the known nodes there.
-spec fn borders(links: [Link], known: [Bool], piece_of: [Int], v: Int, x: Int) -> Bool {
+pub spec fn borders(links: [Link], known: [Bool], piece_of: [Int], v: Int, x: Int) -> Bool {
   opaque
   piece_of.get(v) == piece_of.get(x) or any w, is_known in known {
     is_known and is_linked(links, v, w) and piece_of.get(w) == piece_of.get(x)
@@ -29,24 +29,6 @@ spec fn is_current(network: Network, is_up: [Bool], prospects: Prospects) -> Boo
 spec fn keeps_gains(is_up: [Bool], was: Prospects, now: Prospects) -> Bool {
   now.growth.time == was.growth.time
     and every v in 0..is_up.size { is_up[v] or now.exact_gain(v) == was.exact_gain(v) }
-}
-
-// The pairs that a node would connect if it came back now.
-spec fn gain_now(network: Network, is_up: [Bool], node: Int) -> Int {
-  opaque
-  if not 0 <= node < is_up.size { return 0 }
-  connected_pairs(network, is_up.with_item_at(node, true)) - connected_pairs(network, is_up)
-}
-
-proof fn gain_at_point(network: Network, order: [Int], is_protected: [Bool], node: Int, step: Int) {
-  require 0 <= node < is_protected.size, 0 <= step <= order.size
-  claim gain_from(network, order, is_protected, node, step)
-    == gain_from(network, order, is_protected, node, step + 1)
-      + if up_after(order[..step], is_protected)[node] {
-        0
-      } else {
-        gain_now(network, up_after(order[..step], is_protected), node)
-      }
 }
 
 proof fn borders_after_return(links: [Link], known: [Bool], piece_of: [Int], node: Int) {
@@ -114,7 +96,7 @@ proof fn border_connects(
 }
 
 // The pieces once a group of them has become part of node v's.
-spec fn joined_to(piece_of: [Int], group: [Bool], v: Int) -> [Int] {
+pub spec fn joined_to(piece_of: [Int], group: [Bool], v: Int) -> [Int] {
   opaque
 
   require 0 <= v < piece_of.size, group.size == piece_of.size
@@ -124,6 +106,33 @@ spec fn joined_to(piece_of: [Int], group: [Bool], v: Int) -> [Int] {
   }
 
   range_list(0, piece_of.size).map(x => if group[x] { piece_of[v] } else { piece_of[x] })
+}
+
+// A node's return makes one piece of all those that it borders, and leaves the others alone.
+pub proof fn return_joins_group(
+  links: [Link],
+  was_up: [Bool],
+  piece_of: [Int],
+  v: Int,
+  group: [Bool],
+) {
+  spec (n, is_up) = (was_up.size, was_up.with_item_at(v, true))
+
+  require group.size == n, 0 <= v < n, are_exact(links, was_up, piece_of)
+  require every x in 0..n { group[x] == borders(links, was_up, piece_of, v, x) }
+
+  claim are_exact(links, is_up, joined_to(piece_of, group, v))
+
+  return_holds_together(links, was_up, is_up, piece_of, v)
+  prove every a in 0..n {
+    every b in 0..n {
+      if group[a] and group[b] { is_up[b] and is_connected(links, is_up, a, b) }
+    }
+  } by {
+    border_connects(links, was_up, is_up, piece_of, v, a)
+    border_connects(links, was_up, is_up, piece_of, v, b)
+    routes_chain(links, is_up, a, v, b)
+  }
 }
 
 proof fn return_joins_borders(
@@ -138,21 +147,12 @@ proof fn return_joins_borders(
   require was_up.size == n, group.size == n, 0 <= v < n, are_exact(links, was_up, piece_of)
   require every x in 0..n { group[x] == borders(links, was_up, piece_of, v, x) }
 
-  claim gain_now(network, was_up, v) == pairs_apart(piece_of, group)
+  claim gain_now(network, was_up, :pairs, v) == pairs_apart(piece_of, group)
 
   (is_up, joined) = (was_up.with_item_at(v, true), joined_to(piece_of, group, v))
 
-  return_holds_together(links, was_up, is_up, piece_of, v)
-  prove every a in 0..n {
-    every b in 0..n {
-      if group[a] and group[b] { is_up[b] and is_connected(links, is_up, a, b) }
-    }
-  } by {
-    border_connects(links, was_up, is_up, piece_of, v, a)
-    border_connects(links, was_up, is_up, piece_of, v, b)
-    routes_chain(links, is_up, a, v, b)
-  }
-
+  return_joins_group(links, was_up, piece_of, v, group)
+  pieces_count_pairs(network, was_up, piece_of)
   pieces_count_pairs(network, is_up, joined)
   pairs_add(
     n,

@@ -45,7 +45,7 @@ pub spec fn Prospects.touched(self, v: Int) -> [Bool] {
   range_list(0, @size()).map(x => @touches(v, x))
 }
 
-spec fn group_size(group: [Bool]) -> Int { count_nodes(group.size, x => group.get(x) == true) }
+pub spec fn group_size(group: [Bool]) -> Int { count_nodes(group.size, x => group.get(x) == true) }
 
 // The pairs of a group's nodes that are in different pieces.
 pub spec fn pairs_apart(piece_of: [Int], group: [Bool]) -> Int {
@@ -90,7 +90,7 @@ spec fn Prospect.lacks_piece(self, other: Prospect, size: Int, growth: Growth) -
 }
 
 // Adding a whole piece to a group pairs each of its nodes with each of those that were there.
-proof fn group_gains_piece(piece_of: [Int], was: [Bool], now: [Bool], piece: Int) {
+pub proof fn group_gains_piece(piece_of: [Int], was: [Bool], now: [Bool], piece: Int) {
   require was.size == piece_of.size, now.size == piece_of.size
   require every x, its in piece_of {
     if its == piece { now[x] and not was[x] } else { now[x] == was[x] }
@@ -236,7 +236,7 @@ proof fn tracked_fits(all: Prospects, v: Int) {
 }
 
 // The group with a whole piece put in, or taken out.
-spec fn with_piece(piece_of: [Int], group: [Bool], piece: Int, is_in: Bool) -> [Bool] {
+pub spec fn with_piece(piece_of: [Int], group: [Bool], piece: Int, is_in: Bool) -> [Bool] {
   opaque
 
   require group.size == piece_of.size

@@ -2,8 +2,8 @@
 
 import ../counting { pairs_fit }
 import ../direct_count {
-  Route, connected_pairs, is_at_most, is_connected, is_direct_count, leads, measured, reach,
-  served_demand, total_from, up_after,
+  Route, connected_pairs, gain_from, gain_now, is_at_most, is_connected, is_direct_count, leads,
+  measured, reach, served_demand, total_from, up_after,
 }
 import ../network { Link, Network, is_linked }
 import ../pieces { is_merged, pairs_within }
@@ -239,4 +239,22 @@ pub proof fn total_from_fits(
     measured_fits(network, up_after(order[..step], is_protected), measure)
     total_from_fits(network, order, measure, is_protected, step + 1)
   }
+}
+
+pub proof fn gain_at_point(
+  network: Network,
+  order: [Int],
+  measure: Measure,
+  is_protected: [Bool],
+  node: Int,
+  step: Int,
+) {
+  require 0 <= node < is_protected.size, 0 <= step <= order.size
+  claim gain_from(network, order, measure, is_protected, node, step)
+    == gain_from(network, order, measure, is_protected, node, step + 1)
+      + if up_after(order[..step], is_protected)[node] {
+        0
+      } else {
+        gain_now(network, up_after(order[..step], is_protected), measure, node)
+      }
 }
