@@ -5,14 +5,20 @@ pub module
 must only panic explicitly
 must terminate
 
-part src/replay, src/orders, src/summary, src/protection, src/plans, src/proofs/crumble
+part src/replay
+part src/orders
+part src/summary
+part src/protection
+part src/plans
+part src/proofs/crumble
+part src/proofs/plans
 
 import random
 import ./src/direct_count { flags, is_at_most, is_direct_count, total_from, total_over, up_after }
 import ./src/failures { are_nodes, check_order, is_order, mark, spared, step_back }
 import ./src/gains { add_gains }
 import ./src/network as networks { degree }
-import ./src/offers as offering { check_offers, is_ahead }
+import ./src/offers as offering { are_offers, best_offer, check_offers, one_outranks, outranks }
 import ./src/problem
 import ./src/proofs/routes { counts_stay_up, total_from_fits }
 import ./src/survivors as surviving { Survivors, counts_are_direct, value_of }

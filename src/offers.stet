@@ -27,10 +27,42 @@ pub fn check_offers(node_count: Size, offers: [Offer]) fails Problem {
   }
 }
 
+// Returns the pick that this way makes from the offers that gain anything. The gains are by node.
+pub fn best_offer(way: Way, offers: [Offer], gains: [i128]) -> PlanPick? {
+  proved require are_offers(gains.size, offers)
+  claim is_best_offer(way, offers, gains, result)
+
+  var best: PlanPick? = none
+  for at, offer in offers {
+    invariant is_best_offer(way, offers[..at], gains, best)
+
+    pick = PlanPick { node: offer.node, cost: offer.cost, gain: gains[offer.node] }
+    if pick.gain <= 0 { continue }
+    if best is some(leader) {
+      proof one_outranks(way, pick, leader)
+      if not is_ahead(way, pick, leader) { continue }
+      prove every other in offers[..at] {
+        if other.node != pick.node and gains[other.node] > 0 {
+          other.node == leader.node
+            or outranks(way, pick, other.node, other.cost, gains[other.node])
+        }
+      } by {
+        outranks_in_turn(way, pick, leader, other.node, other.cost, gains[other.node])
+      }
+    }
+
+    best = pick
+  }
+
+  best
+}
+
 // Whether this way would take the first pick rather than the second.
 pub fn is_ahead(way: Way, a: PlanPick, b: PlanPick) -> Bool {
   proved require a.cost >= 1, b.cost >= 1, a.gain >= 0, b.gain >= 0
+  claim result == outranks(way, a, b.node, b.cost, b.gain)
 
+  proof values_compare(a, b)
   match way {
     :by_value => (value(a, b.cost), a.gain, b.node) > (value(b, a.cost), b.gain, a.node)
     :by_gain => (a.gain, b.cost, b.node) > (b.gain, a.cost, a.node)
@@ -49,4 +81,70 @@ fn value(pick: PlanPick, other_cost: Int) -> (i128, i128) {
 pub spec fn are_offers(node_count: Int, offers: [Offer]) -> Bool {
   (every offer in offers { 0 <= offer.node < node_count and offer.cost >= 1 })
     and offers.all_distinct(offer => offer.node)
+}
+
+// Whether this way would take the pick rather than another node, which has this cost and gain.
+pub spec fn outranks(way: Way, pick: PlanPick, node: Int, cost: Int, gain: Int) -> Bool {
+  opaque
+  match way {
+    :by_value => if pick.gain * cost != gain * pick.cost {
+      pick.gain * cost > gain * pick.cost
+    } else if pick.gain != gain {
+      pick.gain > gain
+    } else {
+      pick.node < node
+    }
+    :by_gain => if pick.gain != gain {
+      pick.gain > gain
+    } else if pick.cost != cost {
+      pick.cost < cost
+    } else {
+      pick.node < node
+    }
+  }
+}
+
+pub spec fn is_best_offer(way: Way, offers: [Offer], gains: [i128], best: PlanPick?) -> Bool {
+  pick = best else return every offer in offers { (gains.get(offer.node) else 0) <= 0 }
+  offers.has(Offer { node: pick.node, cost: pick.cost })
+    and pick.gain > 0
+    and gains.get(pick.node) == pick.gain
+    and every offer in offers {
+      gain = gains.get(offer.node) else 0
+      if offer.node != pick.node and gain > 0 { outranks(way, pick, offer.node, offer.cost, gain) }
+    }
+}
+
+// Of two picks of different nodes, just one outranks the other.
+pub proof fn one_outranks(way: Way, a: PlanPick, b: PlanPick) {
+  claim if a.node != b.node {
+    outranks(way, a, b.node, b.cost, b.gain) != outranks(way, b, a.node, a.cost, a.gain)
+  }
+}
+
+// Comparing the whole parts and then the rests is the same as multiplying across.
+proof fn values_compare(a: PlanPick, b: PlanPick) {
+  spec (whole_a, whole_b) = (a.gain / a.cost, b.gain / b.cost)
+  spec (rest_a, rest_b) = (a.gain % a.cost * b.cost, b.gain % b.cost * a.cost)
+
+  require a.cost >= 1, b.cost >= 1, a.gain >= 0, b.gain >= 0
+
+  claim if whole_a > whole_b { a.gain * b.cost > b.gain * a.cost }
+  claim if whole_a < whole_b { a.gain * b.cost < b.gain * a.cost }
+  claim if whole_a == whole_b { a.gain * b.cost - b.gain * a.cost == rest_a - rest_b }
+
+  prove a.gain * b.cost == whole_a * (a.cost * b.cost) + rest_a
+  prove b.gain * a.cost == whole_b * (a.cost * b.cost) + rest_b
+  prove 0 <= rest_a < a.cost * b.cost and 0 <= rest_b < a.cost * b.cost
+}
+
+// A pick that outranks another also outranks all that the other does.
+proof fn outranks_in_turn(way: Way, a: PlanPick, b: PlanPick, node: Int, cost: Int, gain: Int) {
+  require a.cost >= 1, b.cost >= 1, cost >= 1
+  claim if outranks(way, a, b.node, b.cost, b.gain) and outranks(way, b, node, cost, gain) {
+    outranks(way, a, node, cost, gain)
+  }
+
+  prove (a.gain * cost - gain * a.cost) * b.cost
+    == (a.gain * b.cost - b.gain * a.cost) * cost + (b.gain * cost - gain * b.cost) * a.cost
 }

@@ -33,6 +33,35 @@ pub fn plan(
   budget: Int,
   protected: [Int] = [],
 ) -> Plan fails Problem {
+  spec asked = Request { network, orders, measure, offers, budget, protected }
+
+  claim succeeds == asked.is_valid()
+
+  // Each pick is the best by the plan's way, no offer is left to pick, and the totals are true.
+  claim if succeeds { asked.is_greedy(result) }
+
+  // The other way's plan isn't better.
+  claim if succeeds {
+    every other: Plan {
+      if asked.is_greedy(other) { not is_better(other, result) }
+    }
+  }
+
+  // It stays within the budget, and only buys what was offered and isn't protected already.
+  claim if succeeds { result.picks.sum(pick => pick.cost) <= budget }
+  claim if succeeds { asked.are_new_offers(result.picks) }
+
+  // The picks together deliver exactly what they promise.
+  claim if succeeds {
+    result.total_after == result.total_before + result.picks.sum(pick => pick.gain)
+  }
+
+  // No single offer within the budget would gain more.
+  claim if succeeds { asked.beats_each_offer(result) }
+
+  claim never panics except [more_than_memory_holds]
+  claim before more_than_memory_holds() { points_in(orders) > Int.max_value() }
+
   if budget < 0 { fail :bad_budget(budget) }
   check_offers(network.node_count, offers)
   total_before = total(network, orders, measure, protected)
@@ -41,6 +70,13 @@ pub fn plan(
   request = Request { network, orders, measure, offers, budget, protected }
   by_value = request.plan_by(:by_value, is_protected, total_before)
   by_gain = request.plan_by(:by_gain, is_protected, total_before)
+  proof by_gain_beats_each_offer(request, by_gain)
+  prove every other: Plan {
+    if request.is_greedy(other) { other == by_value or other == by_gain }
+  } by {
+    one_plan_each_way(request, other, if other.way is :by_value { by_value } else { by_gain })
+  }
+
   if (by_gain.total_after, -by_gain.spent) > (by_value.total_after, -by_value.spent) {
     by_gain
   } else {
@@ -49,12 +85,24 @@ pub fn plan(
 }
 
 fn Request.plan_by(self, way: Way, was_protected: [Bool], total_before: i128) -> Plan {
+  proved require @is_valid(), points_in(@orders) <= Int.max_value()
+  proved require was_protected == @with_picks([]), total_before == @total_with([])
+  claim result.way == way and @is_greedy(result) and @are_new_offers(result.picks)
+  claim 0 <= result.spent <= @budget
+  claim result.total_after == total_before + result.picks.sum(pick => pick.gain)
+
   var is_protected = copy was_protected, picks = List<PlanPick>()
   var spent = 0, total_after = total_before
   loop {
     decreases @budget - spent
+    invariant is_protected == @with_picks(picks)
+    invariant spent == picks.sum(pick => pick.cost) and 0 <= spent <= @budget
+    invariant total_after == @total_with(picks)
+    invariant total_after == total_before + picks.sum(pick => pick.gain)
+    invariant @are_each_next(way, picks) and @are_new_offers(picks)
 
     pick = @next_pick(way, is_protected, @budget - spent) else break
+    proof one_more_plan_pick(self, way, picks, pick)
     is_protected[pick.node] = true
     picks.push(pick)
     spent += pick.cost
@@ -65,17 +113,105 @@ fn Request.plan_by(self, way: Way, was_protected: [Bool], total_before: i128) ->
 }
 
 fn Request.next_pick(self, way: Way, is_protected: [Bool], money: Int) -> PlanPick? {
-  open = @offers.filter(offer => offer.cost <= money and not is_protected[offer.node])
-  if open.is_empty() { return none }
-  gains = gains_of(@network, @orders, @measure, is_protected, open.map(offer => offer.node))
-
-  var best: PlanPick? = none
-  for offer in open {
-    pick = PlanPick { node: offer.node, cost: offer.cost, gain: gains[offer.node] }
-    if pick.gain <= 0 { continue }
-    if best is some(leader) and not is_ahead(way, pick, leader) { continue }
-    best = pick
+  proved require @is_valid(), points_in(@orders) <= Int.max_value()
+  proved require is_protected.size == @network.node_count
+  claim if result is some(pick) {
+    @is_next(way, is_protected, money, pick)
+  } else {
+    @is_finished(is_protected, money)
   }
 
-  best
+  open = @offers.filter(offer => offer.cost <= money and not is_protected[offer.node])
+  prove every offer in @offers {
+    if @can_pick(is_protected, money, offer) { open.has(offer) }
+  } by {
+    protected_gains_nothing(@network, @orders, @measure, is_protected, offer.node)
+  }
+
+  if open.is_empty() { return none }
+  gains = gains_of(@network, @orders, @measure, is_protected, open.map(offer => offer.node))
+  prove every offer in open { gains[offer.node] == @gain(is_protected, offer.node) }
+  best_offer(way, open, gains)
+}
+
+spec fn Request.is_valid(self) -> Bool {
+  @budget >= 0
+    and are_offers(@network.node_count, @offers)
+    and is_valid_input(@network, @orders, @protected)
+}
+
+// For each node, whether it was protected from the start or has been picked.
+spec fn Request.with_picks(self, picks: [PlanPick]) -> [Bool] {
+  flags(@network, @protected + picks.map(pick => pick.node))
+}
+
+spec fn Request.total_with(self, picks: [PlanPick]) -> Int {
+  total_over(@network, @orders, @measure, @with_picks(picks))
+}
+
+spec fn Request.money_after(self, picks: [PlanPick]) -> Int {
+  @budget - picks.sum(pick => pick.cost)
+}
+
+spec fn Request.gain(self, is_protected: [Bool], node: Int) -> Int {
+  opaque
+  gain_over(@network, @orders, @measure, is_protected, node)
+}
+
+spec fn Request.can_pick(self, is_protected: [Bool], money: Int, offer: Offer) -> Bool {
+  offer.cost <= money and @gain(is_protected, offer.node) > 0
+}
+
+// Whether the pick is an offer that can be picked, with its true gain, and outranks all the others.
+spec fn Request.is_next(self, way: Way, is_protected: [Bool], money: Int, pick: PlanPick) -> Bool {
+  opaque
+  taken = Offer { node: pick.node, cost: pick.cost }
+  @offers.has(taken)
+    and @can_pick(is_protected, money, taken)
+    and pick.gain == @gain(is_protected, pick.node)
+    and every offer in @offers {
+      if offer.node != pick.node and @can_pick(is_protected, money, offer) {
+        outranks(way, pick, offer.node, offer.cost, @gain(is_protected, offer.node))
+      }
+    }
+}
+
+spec fn Request.is_finished(self, is_protected: [Bool], money: Int) -> Bool {
+  every offer in @offers { not @can_pick(is_protected, money, offer) }
+}
+
+spec fn Request.are_each_next(self, way: Way, picks: [PlanPick]) -> Bool {
+  every at, pick in picks {
+    @is_next(way, @with_picks(picks[..at]), @money_after(picks[..at]), pick)
+  }
+}
+
+// Whether this is the plan that its way makes.
+spec fn Request.is_greedy(self, made: Plan) -> Bool {
+  @are_each_next(made.way, made.picks)
+    and @is_finished(@with_picks(made.picks), @money_after(made.picks))
+    and made.spent == made.picks.sum(pick => pick.cost)
+    and made.total_before == @total_with([])
+    and made.total_after == @total_with(made.picks)
+}
+
+spec fn is_better(a: Plan, b: Plan) -> Bool {
+  (gain_a, gain_b) = (a.total_after - a.total_before, b.total_after - b.total_before)
+  if gain_a != gain_b { return gain_a > gain_b }
+  if a.spent != b.spent { return a.spent < b.spent }
+  a.way is :by_value and b.way is :by_gain
+}
+
+spec fn Request.are_new_offers(self, picks: [PlanPick]) -> Bool {
+  picks.all_distinct(pick => pick.node) and every pick in picks {
+    @offers.has(Offer { node: pick.node, cost: pick.cost }) and not @protected.has(pick.node)
+  }
+}
+
+spec fn Request.beats_each_offer(self, made: Plan) -> Bool {
+  every offer in @offers {
+    if offer.cost <= @budget {
+      made.total_after - made.total_before >= @gain(@with_picks([]), offer.node)
+    }
+  }
 }
