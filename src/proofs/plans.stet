@@ -111,3 +111,42 @@ proof fn one_plan_each_way(request: Request, a: Plan, b: Plan) {
 
   prove a.picks == b.picks
 }
+
+// The order of the offers never changes a plan, or whether one is refused.
+pub proof fn offer_order_is_ignored(
+  network: Network,
+  orders: [List<Int>],
+  measure: Measure,
+  offers: [Offer],
+  shuffled: [Offer],
+  budget: Int,
+  protected: [Int],
+) {
+  spec first = Request { network, orders, measure, offers, budget, protected }
+  spec second = Request { ..first, offers: shuffled }
+
+  require is_permutation(offers, shuffled)
+
+  claim first.is_valid() == second.is_valid()
+  claim if plan(network, orders, measure, offers, budget, protected) returns a {
+    if plan(network, orders, measure, shuffled, budget, protected) returns b { a == b }
+  }
+
+  if plan(network, orders, measure, offers, budget, protected) returns a {
+    if plan(network, orders, measure, shuffled, budget, protected) returns b {
+      still_greedy(first, second, a)
+      still_greedy(second, first, b)
+      prove a.way == b.way
+      one_plan_each_way(first, a, b)
+    }
+  }
+}
+
+proof fn still_greedy(first: Request, second: Request, made: Plan) {
+  require identical(second, Request { ..first, offers: second.offers })
+  require is_permutation(first.offers, second.offers), first.is_greedy(made)
+  claim second.is_greedy(made)
+
+  prove every offer in first.offers { second.offers.has(offer) }
+  prove every offer in second.offers { first.offers.has(offer) }
+}
