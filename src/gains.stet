@@ -32,6 +32,8 @@ pub fn add_gains(network: Network, order: [Int], is_protected: [Bool], edit tota
 
   for step, node in reverse order {
     invariant is_up == up_after(order[..step], is_protected) and totals.size == n
+
+    // The prover can find these two, but only by a long search.
     invariant prospects.growth.time == order.size - step
     invariant every v in 0..n { is_up[v] or totals[v] == (old totals)[v] }
 

@@ -33,24 +33,10 @@ pub fn best_offer(way: Way, offers: [Offer], gains: [i128]) -> PlanPick? {
   claim is_best_offer(way, offers, gains, result)
 
   var best: PlanPick? = none
-  for at, offer in offers {
-    invariant is_best_offer(way, offers[..at], gains, best)
-
+  for offer in offers {
     pick = PlanPick { node: offer.node, cost: offer.cost, gain: gains[offer.node] }
     if pick.gain <= 0 { continue }
-    if best is some(leader) {
-      proof one_outranks(way, pick, leader)
-      if not is_ahead(way, pick, leader) { continue }
-      prove every other in offers[..at] {
-        if other.node != pick.node and gains[other.node] > 0 {
-          other.node == leader.node
-            or outranks(way, pick, other.node, other.cost, gains[other.node])
-        }
-      } by {
-        outranks_in_turn(way, pick, leader, other.node, other.cost, gains[other.node])
-      }
-    }
-
+    if best is some(leader) and not is_ahead(way, pick, leader) { continue }
     best = pick
   }
 
@@ -115,13 +101,6 @@ pub spec fn is_best_offer(way: Way, offers: [Offer], gains: [i128], best: PlanPi
     }
 }
 
-// Of two picks of different nodes, just one outranks the other.
-pub proof fn one_outranks(way: Way, a: PlanPick, b: PlanPick) {
-  claim if a.node != b.node {
-    outranks(way, a, b.node, b.cost, b.gain) != outranks(way, b, a.node, a.cost, a.gain)
-  }
-}
-
 // Comparing the whole parts and then the rests is the same as multiplying across.
 proof fn values_compare(a: PlanPick, b: PlanPick) {
   spec (whole_a, whole_b) = (a.gain / a.cost, b.gain / b.cost)
@@ -133,18 +112,8 @@ proof fn values_compare(a: PlanPick, b: PlanPick) {
   claim if whole_a < whole_b { a.gain * b.cost < b.gain * a.cost }
   claim if whole_a == whole_b { a.gain * b.cost - b.gain * a.cost == rest_a - rest_b }
 
+  // Each product is a multiple of the two costs' product, and a rest that's less than that.
   prove a.gain * b.cost == whole_a * (a.cost * b.cost) + rest_a
   prove b.gain * a.cost == whole_b * (a.cost * b.cost) + rest_b
   prove 0 <= rest_a < a.cost * b.cost and 0 <= rest_b < a.cost * b.cost
-}
-
-// A pick that outranks another also outranks all that the other does.
-proof fn outranks_in_turn(way: Way, a: PlanPick, b: PlanPick, node: Int, cost: Int, gain: Int) {
-  require a.cost >= 1, b.cost >= 1, cost >= 1
-  claim if outranks(way, a, b.node, b.cost, b.gain) and outranks(way, b, node, cost, gain) {
-    outranks(way, a, node, cost, gain)
-  }
-
-  prove (a.gain * cost - gain * a.cost) * b.cost
-    == (a.gain * b.cost - b.gain * a.cost) * cost + (b.gain * cost - gain * b.cost) * a.cost
 }

@@ -98,7 +98,8 @@ fn Request.plan_by(self, way: Way, was_protected: [Bool], total_before: i128) ->
     invariant is_protected == @with_picks(picks)
     invariant spent == picks.sum(pick => pick.cost) and 0 <= spent <= @budget
     invariant total_after == @total_with(picks)
-    invariant total_after == total_before + picks.sum(pick => pick.gain)
+
+    // Each pick so far was the best of the offers that were left.
     invariant @are_each_next(way, picks) and @are_new_offers(picks)
 
     pick = @next_pick(way, is_protected, @budget - spent) else break
@@ -124,13 +125,10 @@ fn Request.next_pick(self, way: Way, is_protected: [Bool], money: Int) -> PlanPi
   open = @offers.filter(offer => offer.cost <= money and not is_protected[offer.node])
   prove every offer in @offers {
     if @can_pick(is_protected, money, offer) { open.has(offer) }
-  } by {
-    protected_gains_nothing(@network, @orders, @measure, is_protected, offer.node)
   }
 
   if open.is_empty() { return none }
   gains = gains_of(@network, @orders, @measure, is_protected, open.map(offer => offer.node))
-  prove every offer in open { gains[offer.node] == @gain(is_protected, offer.node) }
   best_offer(way, open, gains)
 }
 

@@ -135,7 +135,6 @@ fn gains_of(
 
   var gains = List.filled(network.node_count, i128(0))
   for at, order in orders {
-    invariant gains.size == network.node_count
     invariant every node, gain in gains {
       is_found = measure is :pairs or nodes.has(node)
       gain

@@ -5,7 +5,6 @@
 
 part proofs/trials
 
-import ./counting { count_nodes, same_nodes }
 import ./direct_count {
   gain_from, gain_now, is_connected, is_largest_piece, largest_piece, reach, served_demand,
   up_after,
@@ -13,7 +12,7 @@ import ./direct_count {
 import ./failures { are_nodes, is_order, order_is_short, spared, step_back }
 import ./gains { borders, joined_to, return_joins_group }
 import ./network { Demand, Network, is_linked }
-import ./pieces { Pieces, piece_size }
+import ./pieces { Pieces }
 import ./proofs/routes { are_exact, gain_at_point, pieces_decide, total_from_fits }
 import ./prospects { group_gains_piece, group_size, is_apart, with_piece }
 import ./survivors { Measure, Survivors, counts_are_direct, demand_between, demand_into }
@@ -40,12 +39,10 @@ pub fn add_trial_gains(
   }
 
   var survivors = Survivors.of(network, spared(order, is_protected))
-  prove survivors.is_up == up_after(order, is_protected)
   var down = Set.of(nodes.filter(node => survivors.is_up.get(node) == false))
   for step, node in reverse order {
     invariant survivors.is_exact(network)
       and survivors.is_up == up_after(order[..step], is_protected)
-    invariant totals.size == n and every v in down { 0 <= v < n }
     invariant every v in 0..n { down.has(v) == (nodes.has(v) and not survivors.is_up[v]) }
     invariant every v in 0..n {
       totals[v]
@@ -114,7 +111,6 @@ fn try_returns(
   }
 
   for node in down {
-    invariant totals.size == network.node_count
     invariant every v in 0..totals.size {
       is_done = down.has(v) and not _rest.has(v)
       totals[v]

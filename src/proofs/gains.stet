@@ -152,7 +152,6 @@ proof fn return_joins_borders(
   (is_up, joined) = (was_up.with_item_at(v, true), joined_to(piece_of, group, v))
 
   return_joins_group(links, was_up, piece_of, v, group)
-  pieces_count_pairs(network, was_up, piece_of)
   pieces_count_pairs(network, is_up, joined)
   pairs_add(
     n,

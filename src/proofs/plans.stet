@@ -12,8 +12,6 @@ proof fn protected_gains_nothing(
   claim if is_protected.get(node) == true {
     gain_over(network, orders, measure, is_protected, node) == 0
   }
-
-  if is_protected.get(node) == true { prove is_protected.with_item_at(node, true) == is_protected }
 }
 
 proof fn one_more_plan_pick(request: Request, way: Way, picks: [PlanPick], pick: PlanPick) {
@@ -52,7 +50,6 @@ proof fn by_gain_beats_each_offer(request: Request, made: Plan) {
 
   if made.picks.first() is some(first) {
     prove request.is_next(:by_gain, request.with_picks([]), request.budget, first)
-    prove made.picks.sum(pick => pick.gain) >= first.gain
   }
 }
 
@@ -67,8 +64,6 @@ proof fn one_next_pick(
   require are_offers(request.network.node_count, request.offers)
   require request.is_next(way, is_protected, money, a), request.is_next(way, is_protected, money, b)
   claim a == b
-
-  one_outranks(way, a, b)
 }
 
 proof fn picks_agree(request: Request, way: Way, a: [PlanPick], b: [PlanPick], count: Int) {
@@ -108,8 +103,6 @@ proof fn one_plan_each_way(request: Request, a: Plan, b: Plan) {
       b.picks[count],
     )
   }
-
-  prove a.picks == b.picks
 }
 
 // The order of the offers never changes a plan, or whether one is refused.
@@ -136,7 +129,6 @@ pub proof fn offer_order_is_ignored(
     if plan(network, orders, measure, shuffled, budget, protected) returns b {
       still_greedy(first, second, a)
       still_greedy(second, first, b)
-      prove a.way == b.way
       one_plan_each_way(first, a, b)
     }
   }

@@ -51,6 +51,8 @@ proof fn return_connects(network: Network, was_up: [Bool], piece_of: [Int], v: I
   }
 
   return_joins_group(links, was_up, piece_of, v, group)
+
+  // The pieces say which nodes are connected, both before and after.
   pieces_decide(links, was_up, piece_of)
   pieces_decide(links, is_up, joined_to(piece_of, group, v))
 }
@@ -81,8 +83,6 @@ proof fn return_makes_piece(
     if group[x] { reach(network, was_up, x) <= group_size(group) }
   }
 
-  prove reach(network, is_up, v) == group_size(group)
-  prove is_largest_piece(network, is_up, max(group_size(group), largest))
   prove largest_piece(network, was_up) == largest
   prove largest_piece(network, is_up) == max(group_size(group), largest)
 }
@@ -155,5 +155,4 @@ proof fn gain_from_fits(
 
   order_is_short(network.node_count, order)
   total_from_fits(network, order, measure, is_protected, step)
-  total_from_fits(network, order, measure, is_protected.with_item_at(v, true), step)
 }
