@@ -76,7 +76,7 @@ Bad input, such as an unknown node, one that fails twice or is offered twice, a 
 
 `plan` makes two plans, one pick at a time, from the offers that gain more than 0 and fit the money left. `:by_value` takes the largest gain per unit of cost, and a tie goes to the larger gain. `:by_gain` takes the largest gain, and a tie goes to the lower cost. Any tie that's left goes to the lower node. You get the plan that gains more, or else the cheaper, or else the one by value. It may be empty. Nodes that are protected already cost nothing, and are never picked.
 
-`protect` and `plan` are greedy. Each pick is the best next one, but some other set of that size, or within the budget, may do better. Two nodes that only help together are never picked, for example. They also only know the orders that you give them, so to judge the picks, replay fresh ones.
+`protect` and `plan` are greedy. Each pick is the best next one, but some other set of that size, or within the budget, may do better. For example, they miss two nodes that only help together. They also only know the orders that you give them, so to judge the picks, replay fresh ones.
 
 ## Speed
 A curve comes from one backward replay, in which pieces merge as nodes return. Each pick takes one more replay of each order, which finds the gains of all the nodes together. These times are for one order on one core, for a grid or a random graph with two links and one demand for each node.
@@ -120,7 +120,15 @@ Curves:
 Protection:
 - Each pick has the largest gain over your orders, given the picks before it, and a tie goes to the lower node. The gain that's reported is the true one, and the picks together deliver the sum of their gains.
 - No node is picked twice, or if it's protected already. `protect` only stops short when no node would gain anything.
-- `total_pairs` is the sum of the direct counts.
+- `total` and `total_pairs` are the sums of the direct counts.
+
+Plans, for each of the three measures:
+- A plan never costs more than your budget. It only picks nodes that you offered, at their costs, and none twice or protected already.
+- Each pick is the best by the plan's way, with exact comparisons and the ties above, given the picks before it. A plan only ends when no offer that fits would gain anything.
+- Each gain is the true one, `spent` is the sum of the costs, and both totals equal direct counts.
+- The other way's plan doesn't gain more, or as much for less. If it gains and costs the same, you get the one by value.
+- A plan gains at least as much as any single offer within the budget.
+- The order of the offers never changes a plan, or whether it's refused.
 
 Orders:
 - Each order from `random_orders`, `order_by` or `hubs_first` has every node exactly once, and `random_orders` makes as many as you ask for.
@@ -134,18 +142,18 @@ Summaries:
 - Rounding leaves a mean between its lowest and highest, as F64s, and the share kept from 0 to 1, whenever the totals that are divided are below 2^63.
 
 Input:
-- `Network`, `random_orders`, `order_by`, `replay`, `summarize`, `total_pairs` and `protect` accept all valid input, and refuse the rest.
+- `Network`, `random_orders`, `order_by`, `replay`, `summarize`, `total`, `total_pairs`, `protect` and `plan` accept all valid input, and refuse the rest.
 - Every call ends, no index is out of range and no sum overflows.
 
 ### Where the proofs stop
-- Two panics are possible, and both are checked at run time. `Curve.value` and `Network.neighbor_count` panic if you ask for a step or a node that doesn't exist. `summarize`, `total_pairs` and `protect` panic if their curves would have 2^63 points or more in all, which no machine has room for. That's the one call of `panic` that `stet add` reports, and it's proved that no smaller input reaches it.
+- Two panics are possible, and both are checked at run time. `Curve.value` and `Network.neighbor_count` panic if you ask for a step or a node that doesn't exist. `summarize`, `total`, `total_pairs`, `protect` and `plan` panic if their curves would have 2^63 points or more in all, which no machine has room for. That's the one call of `panic` that `stet add` reports, and it's proved that no smaller input reaches it.
 - A call can still run out of memory, and nothing is proved about how long it takes.
 - The proofs rely on what Stet's own libraries claim, as for sorting and shuffling.
 
 ### What's only tested
 - That a mean and the share kept stay in range with totals of 2^63 or more, and that the share is exactly 1 if nothing is lost.
 - That random orders are equally likely, and that a seed repeats them.
-- Which `Problem` is given, and its message.
-- That large networks are practical: test/large.stet runs two with a million nodes, and neither of the quadratic cases. The times above were measured by hand.
+- Which `Problem` is given, that the order of the offers doesn't change it, and its message.
+- That large networks are practical: test/large.stet runs two with a million nodes, and test/plan_speed.stet gives each plan on the grid of 50 by 50 a limit of 30 s. Neither runs the quadratic cases. The times above were measured by hand.
 
-The tests also compare curves, picks, ranked orders and summaries with a slow, plain model, which checks the definitions that the proofs are written in.
+The tests also compare curves, totals, picks, plans, ranked orders and summaries with a slow, plain model, which checks the definitions that the proofs are written in.
