@@ -25,6 +25,9 @@ type Request {
 
 // Makes a plan each way, and returns the one that gains more, or else the cheaper, or else the one
 // by value. Both are greedy, so some other set of offers within the budget may do better.
+//
+// If you prefer a way, you get its plan instead. But no plan gains less than a single offer within
+// the budget, so where the one by value would, you get the one by gain. Its `way` says which it is.
 pub fn plan(
   network: Network,
   orders: [List<Int>],
@@ -32,6 +35,7 @@ pub fn plan(
   offers: [Offer],
   budget: Int,
   protected: [Int] = [],
+  prefer: Way? = none,
 ) -> Plan fails Problem {
   spec asked = Request { network, orders, measure, offers, budget, protected }
 
@@ -40,8 +44,8 @@ pub fn plan(
   // Each pick is the best by the plan's way, no offer is left to pick, and the totals are true.
   claim if succeeds { asked.is_greedy(result) }
 
-  // The other way's plan isn't better.
-  claim if succeeds {
+  // With no preference, the other way's plan isn't better.
+  claim if succeeds and prefer is none {
     every other: Plan {
       if asked.is_greedy(other) { not is_better(other, result) }
     }
@@ -68,6 +72,10 @@ pub fn plan(
   is_protected = mark(network.node_count, protected)
 
   request = Request { network, orders, measure, offers, budget, protected }
+  if prefer is some(way) {
+    return request.preferred_plan(way, is_protected, total_before)
+  }
+
   by_value = request.plan_by(:by_value, is_protected, total_before)
   by_gain = request.plan_by(:by_gain, is_protected, total_before)
   proof by_gain_beats_each_offer(request, by_gain)
@@ -82,6 +90,21 @@ pub fn plan(
   } else {
     by_value
   }
+}
+
+// A bargain can leave no money for an offer that alone gains more than the whole plan by value. The
+// plan by gain never falls short like that, since it starts with the best single offer.
+fn Request.preferred_plan(self, way: Way, is_protected: [Bool], total_before: i128) -> Plan {
+  proved require @is_valid(), points_in(@orders) <= Int.max_value()
+  proved require is_protected == @with_picks([]), total_before == @total_with([])
+
+  if way is :by_value {
+    by_value = @plan_by(:by_value, is_protected, total_before)
+    best_single = @next_pick(:by_gain, is_protected, @budget) else return by_value
+    if by_value.total_after - total_before >= best_single.gain { return by_value }
+  }
+
+  @plan_by(:by_gain, is_protected, total_before)
 }
 
 fn Request.plan_by(self, way: Way, was_protected: [Bool], total_before: i128) -> Plan {

@@ -1,4 +1,6 @@
-import crumble { Demand, Measure, Network, Offer, Plan, PlanPick, Way, plan, protect, total }
+import crumble {
+  Demand, Measure, Network, Offer, Plan, PlanPick, Problem, Way, plan, protect, total,
+}
 import random
 import ./model { chain, direct_plan, direct_total, random_network, random_nodes }
 
@@ -18,10 +20,17 @@ fn plan_of(way: Way, picks: [(Int, Int, i128)], spent: Int, totals: (i128, i128)
 }
 
 // Each node has a demand to itself, and an order in which it alone fails, so it gains its amount.
-fn lone_plan(amounts: [Int], costs: [(Int, Int)], budget: Int) -> Plan {
+fn lone_plan(amounts: [Int], costs: [(Int, Int)], budget: Int, prefer: Way? = none) -> Plan {
   demands = List.filled_by(amounts.size, at => Demand { from: at, to: at, amount: amounts[at] })
   orders = List<List<Int>>.filled_by(amounts.size, node => [node])
-  plan(Network(amounts.size, [], demands), orders, :served, offers_of(costs), budget)
+  plan(
+    Network(amounts.size, [], demands),
+    orders,
+    :served,
+    offers_of(costs),
+    budget,
+    prefer: prefer,
+  )
 }
 
 fn row_of_seven() -> Network {
@@ -123,8 +132,95 @@ test "bad input is refused, even with no money" {
   expect plan(network, row_orders, measure, row_offers, -1) fails :bad_budget(-1)
 }
 
+test "by value is returned if it's preferred, though by gain gains more" {
+  (amounts, costs) = ([3, 10, 10], [(0, 1), (1, 5), (2, 5)])
+  expect lone_plan(amounts, costs, 10, :by_value)
+    == plan_of(:by_value, [(0, 1, 3), (1, 5, 10)], 6, (115, 128))
+  expect lone_plan(amounts, costs, 10, each(none, some(Way.by_gain)))
+    == plan_of(:by_gain, [(1, 5, 10), (2, 5, 10)], 10, (115, 135))
+}
+
+test "by gain is returned if it's preferred, though by value gains more" {
+  (amounts, costs) = ([60, 50, 50, 3], [(0, 10), (1, 5), (2, 5), (3, 1)])
+  expect lone_plan(amounts, costs, 10, :by_gain)
+    == plan_of(:by_gain, [(0, 10, 60)], 10, (1141, 1201))
+  expect lone_plan(amounts, costs, 10, each(none, some(Way.by_value)))
+    == plan_of(:by_value, [(1, 5, 50), (2, 5, 50)], 10, (1141, 1241))
+}
+
+test "the preferred way is returned, though the other is cheaper" {
+  expect lone_plan([1, 3, 4], [(0, 2), (1, 2), (2, 3)], 4, :by_value)
+    == plan_of(:by_value, [(1, 2, 3), (0, 2, 1)], 4, (40, 44))
+}
+
+test "the preferred way is returned when the ways tie" {
+  (amounts, costs) = ([6, 10], [(0, 1), (1, 5)])
+  expect lone_plan(amounts, costs, 6, :by_gain)
+    == plan_of(:by_gain, [(1, 5, 10), (0, 1, 6)], 6, (48, 64))
+  expect lone_plan(amounts, costs, 6) == plan_of(:by_value, [(0, 1, 6), (1, 5, 10)], 6, (48, 64))
+}
+
+const priced_offers: List<Offer> = offers_of([(1, 4), (2, 1), (3, 2), (6, 1)])
+
+test "a preference works for pairs and the largest piece" {
+  (network, way) = (row_of_seven(), each(Way.all))
+  expect plan(network, row_orders, :pairs, priced_offers, 4, prefer: :by_gain)
+    == plan_of(:by_gain, [(1, 4, 14)], 4, (74, 88))
+  expect plan(network, row_orders, :pairs, priced_offers, 4, prefer: :by_value)
+    == plan_of(:by_value, [(2, 1, 11), (6, 1, 12), (3, 2, 7)], 4, (74, 104))
+  expect plan(network, row_orders, :largest, priced_offers, 4, prefer: way)
+    == plan_of(way, [(2, 1, 3), (6, 1, 2), (3, 2, 2)], 4, (31, 38))
+}
+
+test "a preference works with a node that's protected already" {
+  expect plan(row_of_seven(), row_orders, :pairs, priced_offers, 2, [1], :by_gain)
+    == plan_of(:by_gain, [(3, 2, 15)], 2, (88, 103))
+  expect plan(row_of_seven(), row_orders, :pairs, priced_offers, 2, [1], :by_value)
+    == plan_of(:by_value, [(2, 1, 11), (6, 1, 12)], 2, (88, 111))
+}
+
+test "an empty plan names the preferred way" {
+  prefer = each(none, some(Way.by_value), some(Way.by_gain))
+  empty = plan_of(prefer else :by_value, [], 0, (74, 74))
+  expect plan(row_of_seven(), row_orders, :pairs, priced_offers, 0, prefer: prefer) == empty
+  expect plan(row_of_seven(), row_orders, :pairs, [], 4, prefer: prefer) == empty
+}
+
+test "a preference doesn't change a refusal" {
+  (network, prefer) = (row_of_seven(), each(none, some(Way.by_value), some(Way.by_gain)))
+  (costs, budget, problem) = each(
+    (priced_offers, -1, Problem.bad_budget(-1)),
+    (offers_of([(2, 0)]), 4, Problem.bad_cost(2, 0)),
+    (offers_of([(7, 1)]), 4, Problem.unknown_node(7)),
+    (offers_of([(2, 1), (2, 1)]), 4, Problem.repeated_offer(2)),
+  )
+  expect plan(network, row_orders, :pairs, costs, budget, prefer: prefer) fails refused
+    and refused == problem
+  expect plan(network, [[1, 1]], :pairs, priced_offers, 4, prefer: prefer) fails :repeated_node(1)
+  expect plan(network, row_orders, :pairs, priced_offers, 4, [7], prefer) fails :unknown_node(7)
+}
+
+test "a bargain doesn't crowd out the node that matters, even if by value is preferred" {
+  expect lone_plan([2, 100], [(0, 1), (1, 100)], 100, :by_value)
+    == plan_of(:by_gain, [(1, 100, 100)], 100, (306, 406))
+
+  // An offer that's over the budget is no reason to switch.
+  expect lone_plan([2, 100], [(0, 1), (1, 100)], 99, :by_value)
+    == plan_of(:by_value, [(0, 1, 2)], 1, (306, 308))
+}
+
+test "a preference for by value gives way only if one offer gains strictly more" {
+  costs = [(0, 2), (1, 9), (2, 1)]
+  expect lone_plan([9, 10, 1], costs, 10, :by_value)
+    == plan_of(:by_value, [(0, 2, 9), (2, 1, 1)], 3, (100, 110))
+
+  // What's returned is the whole plan by gain, and not just that offer.
+  expect lone_plan([8, 10, 1], costs, 10, :by_value)
+    == plan_of(:by_gain, [(1, 9, 10), (2, 1, 1)], 10, (95, 106))
+}
+
 // Costs are few and small, so that ties are common, and so are offers that no longer fit.
-test "a plan is the better of the two that direct counts give" (seed: u32) {
+test "a plan is the better of the two that direct counts give, or the preferred one" (seed: u32) {
   var rng = random.new(seed), orders = List<List<Int>>()
   measure = each(Measure.all)
   network = random_network(edit rng, rng.between(1, 7))
@@ -147,7 +243,13 @@ test "a plan is the better of the two that direct counts give" (seed: u32) {
   }
 
   expect plan(network, orders, measure, offers.reversed(), budget, protected) == made
-  for offer in offers.filter(it => it.cost <= budget) {
-    expect made.total_after >= direct_total(network, orders, measure, protected + [offer.node])
-  }
+  singles = offers
+    .filter(it => it.cost <= budget)
+    .map(it => direct_total(network, orders, measure, protected + [it.node]))
+  expect singles.all(single => made.total_after >= single)
+
+  falls_short = singles.any(single => single > by_value.total_after)
+  expect plan(network, orders, measure, offers, budget, protected, :by_gain) == by_gain
+  expect plan(network, orders, measure, offers, budget, protected, :by_value)
+    == if falls_short { by_gain } else { by_value }
 }
