@@ -51,6 +51,11 @@ pub fn plan(
     }
   }
 
+  // With one, it's the preferred way's plan whenever no single offer would gain more than that.
+  claim if succeeds and prefer is some(way) { asked.follows_preference(way, result) }
+  claim if succeeds and prefer is some(:by_gain) { result.way is :by_gain }
+  claim if succeeds and result.picks.is_empty() { result.way == (prefer else :by_value) }
+
   // It stays within the budget, and only buys what was offered and isn't protected already.
   claim if succeeds { result.picks.sum(pick => pick.cost) <= budget }
   claim if succeeds { asked.are_new_offers(result.picks) }
@@ -97,14 +102,28 @@ pub fn plan(
 fn Request.preferred_plan(self, way: Way, is_protected: [Bool], total_before: i128) -> Plan {
   proved require @is_valid(), points_in(@orders) <= Int.max_value()
   proved require is_protected == @with_picks([]), total_before == @total_with([])
+  claim @is_greedy(result) and @are_new_offers(result.picks) and result.spent <= @budget
+  claim result.total_after == total_before + result.picks.sum(pick => pick.gain)
+  claim @beats_each_offer(result) and @follows_preference(way, result)
+  claim if way is :by_gain or result.picks.is_empty() { result.way == way }
 
   if way is :by_value {
     by_value = @plan_by(:by_value, is_protected, total_before)
+    prove every other: Plan {
+      if other.way is :by_value and @is_greedy(other) { other == by_value }
+    } by {
+      one_plan_each_way(self, other, by_value)
+    }
+
+    proof total_over_fits(@network, @orders, @measure, is_protected, @orders.size)
+    proof total_over_fits(@network, @orders, @measure, @with_picks(by_value.picks), @orders.size)
     best_single = @next_pick(:by_gain, is_protected, @budget) else return by_value
     if by_value.total_after - total_before >= best_single.gain { return by_value }
   }
 
-  @plan_by(:by_gain, is_protected, total_before)
+  by_gain = @plan_by(:by_gain, is_protected, total_before)
+  proof by_gain_beats_each_offer(self, by_gain)
+  by_gain
 }
 
 fn Request.plan_by(self, way: Way, was_protected: [Bool], total_before: i128) -> Plan {
@@ -221,6 +240,13 @@ spec fn is_better(a: Plan, b: Plan) -> Bool {
   if gain_a != gain_b { return gain_a > gain_b }
   if a.spent != b.spent { return a.spent < b.spent }
   a.way is :by_value and b.way is :by_gain
+}
+
+// Whether the plan is by the preferred way, or else that way's plan gains less than a single offer.
+spec fn Request.follows_preference(self, way: Way, made: Plan) -> Bool {
+  made.way == way or every other: Plan {
+    if other.way == way and @is_greedy(other) { not @beats_each_offer(other) }
+  }
 }
 
 spec fn Request.are_new_offers(self, picks: [PlanPick]) -> Bool {

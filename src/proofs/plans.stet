@@ -134,10 +134,41 @@ pub proof fn offer_order_is_ignored(
   }
 }
 
+// Nor does it change a plan for which a way is preferred.
+pub proof fn offer_order_is_ignored_with_preference(
+  network: Network,
+  orders: [List<Int>],
+  measure: Measure,
+  offers: [Offer],
+  shuffled: [Offer],
+  budget: Int,
+  protected: [Int],
+  way: Way,
+) {
+  spec first = Request { network, orders, measure, offers, budget, protected }
+  spec second = Request { ..first, offers: shuffled }
+
+  require is_permutation(offers, shuffled)
+
+  claim if plan(network, orders, measure, offers, budget, protected, way) returns a {
+    if plan(network, orders, measure, shuffled, budget, protected, way) returns b { a == b }
+  }
+
+  if plan(network, orders, measure, offers, budget, protected, way) returns a {
+    if plan(network, orders, measure, shuffled, budget, protected, way) returns b {
+      still_greedy(first, second, a)
+      still_greedy(second, first, b)
+      prove a.way == b.way
+      one_plan_each_way(first, a, b)
+    }
+  }
+}
+
 proof fn still_greedy(first: Request, second: Request, made: Plan) {
   require identical(second, Request { ..first, offers: second.offers })
   require is_permutation(first.offers, second.offers), first.is_greedy(made)
   claim second.is_greedy(made)
+  claim if first.beats_each_offer(made) { second.beats_each_offer(made) }
 
   prove every offer in first.offers { second.offers.has(offer) }
   prove every offer in second.offers { first.offers.has(offer) }
