@@ -158,7 +158,6 @@ pub proof fn offer_order_is_ignored_with_preference(
     if plan(network, orders, measure, shuffled, budget, protected, way) returns b {
       still_greedy(first, second, a)
       still_greedy(second, first, b)
-      prove a.way == b.way
       one_plan_each_way(first, a, b)
     }
   }
