@@ -1,6 +1,7 @@
-// A plan of about ten picks has to take under 30 seconds on this grid, for each measure.
+// A plan of about ten picks has to take under 30 seconds on this grid, for each measure, with or
+// without a preference.
 
-import crumble { Demand, Link, Measure, Network, Offer }
+import crumble { Demand, Link, Measure, Network, Offer, Way }
 import random
 
 const side = 50
@@ -31,13 +32,17 @@ fn main() {
   for node in 0..node_count { offers.push(Offer { node, cost: rng.between(9, 11) }) }
 
   for measure in Measure.all {
-    start = Clock.monotonic()
-    plan = crumble.plan(network, orders, measure, offers, 100)
-    time = Clock.monotonic() - start
-    Console.print("{measure.name}: {plan.picks.size} picks in {time}")
-    confirm(time < 30s and plan.picks.size >= 9, "the time for {measure.name}")
+    for prefer in [none, some(Way.by_value), some(Way.by_gain)] {
+      what = "{measure.name}, preferring {prefer?.name else "neither"}"
+      start = Clock.monotonic()
+      plan = crumble.plan(network, orders, measure, offers, 100, prefer: prefer)
+      time = Clock.monotonic() - start
+      Console.print("{what}: {plan.picks.size} picks in {time}")
+      confirm(time < 30s and plan.picks.size >= 9, "the time for {what}")
+      if prefer is some(way) { confirm(plan.way == way, "the way for {what}") }
 
-    total = crumble.total(network, orders, measure, plan.picks.map(pick => pick.node))
-    confirm(plan.total_after == total, "the total for {measure.name}")
+      total = crumble.total(network, orders, measure, plan.picks.map(pick => pick.node))
+      confirm(plan.total_after == total, "the total for {what}")
+    }
   }
 }
