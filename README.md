@@ -39,6 +39,11 @@ fn main() {
   }
 
   Console.print("{plan.spent} spent takes the total from {plan.total_before} to {plan.total_after}")
+
+  // This funder wants the biggest improvements first, even if that gains less in all.
+  biggest = crumble.plan(network, orders, :served, offers, 10, prefer: :by_gain)
+  nodes = biggest.picks.map(pick => pick.node)
+  Console.print("{biggest.way.name} picks {nodes}, for a total of {biggest.total_after}")
 }
 ```
 ```text
@@ -52,6 +57,7 @@ pay 3 for node 2, to gain 12000
 pay 3 for node 4, to gain 16040
 pay 4 for node 0, to gain 28040
 10 spent takes the total from 53280 to 109360
+by_gain picks [2, 6], for a total of 82840
 ```
 
 demo/main.stet is a longer example, which charts how three towns in a valley fall apart, and plans how to spend a budget on them.
@@ -70,11 +76,13 @@ demo/main.stet is a longer example, which charts how three towns in a valley fal
 | `total(network, orders, measure, protected = [])` | Adds up a measure at every point of every order. |
 | `total_pairs(network, orders, protected = [])` | Is `total` for `:pairs`. |
 | `protect(network, orders, count, protected = [])` | Picks up to `count` more nodes, one at a time. Each is the one that raises `total_pairs` most, and that rise is its `gain`. |
-| `plan(network, orders, measure, offers, budget, protected = [])` | Spends up to `budget` on offered nodes, to raise the measure's `total`. Returns the `way` that it chose them, the `picks` in order with each one's `node`, `cost` and `gain`, the amount `spent`, and `total_before` and `total_after`. |
+| `plan(network, orders, measure, offers, budget, protected = [], prefer = none)` | Spends up to `budget` on offered nodes, to raise the measure's `total`. `prefer` may be `:by_value` or `:by_gain`. Returns the `way` that it chose them, the `picks` in order with each one's `node`, `cost` and `gain`, the amount `spent`, and `total_before` and `total_after`. |
 
 Bad input, such as an unknown node, one that fails twice or is offered twice, a cost below 1 or a negative count or budget, fails with a `Problem` that says what's wrong.
 
-`plan` makes two plans, one pick at a time, from the offers that gain more than 0 and fit the money left. `:by_value` takes the largest gain per unit of cost, and a tie goes to the larger gain. `:by_gain` takes the largest gain, and a tie goes to the lower cost. Any tie that's left goes to the lower node. You get the plan that gains more, or else the cheaper, or else the one by value. It may be empty. Nodes that are protected already cost nothing, and are never picked.
+`plan` has two ways to make a plan, one pick at a time, from the offers that gain more than 0 and fit the money left. `:by_value` takes the largest gain per unit of cost, and a tie goes to the larger gain. `:by_gain` takes the largest gain, and a tie goes to the lower cost. Any tie that's left goes to the lower node. With no preference, you get the plan that gains more, or else the cheaper, or else the one by value. It may be empty. Nodes that are protected already cost nothing, and are never picked.
+
+With `prefer`, you get that way's plan, even if it's empty, or the other gains more, costs less or ties. **There's one exception, so read the plan's `way`.** No plan gains less than a single offer that you could afford, and where the one by value would, you get the one by gain. Say that one node gains 2 for a cost of 1, another gains 100 for 100, and the budget is 100. By value would buy the first and have too little left for the second, so you get the second, by gain. A preference for `:by_gain` is always followed.
 
 `protect` and `plan` are greedy. Each pick is the best next one, but some other set of that size, or within the budget, may do better. For example, they miss two nodes that only help together. They also only know the orders that you give them, so to judge the picks, replay fresh ones.
 
@@ -87,7 +95,7 @@ A curve comes from one backward replay, in which pieces merge as nodes return. E
 | 100,000 | 40 ms | 0.2 s |
 | 1,000,000 | 1 s | 3 s |
 
-A plan replays each order once for each pick of each of its two ways. On a grid of 50 by 50 with 2,500 demands, every node on offer and 100 random orders cut to 250 failures, a plan of ten picks takes 0.3 s for pairs, 2 s for the largest piece and 4 s for demand.
+A plan replays each order once for each pick of each of its two ways. With a preference it makes just that way's plan, though `:by_value` takes one more replay to find the best single offer, and then makes the plan by gain too if it has to give way. On a grid of 50 by 50 with 2,500 demands, every node on offer and 100 random orders cut to 250 failures, a plan of ten picks takes 0.3 s for pairs, 2 s for the largest piece and 4 s for demand, or a little over half of that with a preference that's followed.
 
 Three kinds of input take quadratic time, or more.
 
@@ -126,9 +134,10 @@ Plans, for each of the three measures:
 - A plan never costs more than your budget. It only picks nodes that you offered, at their costs, and none twice or protected already.
 - Each pick is the best by the plan's way, with exact comparisons and the ties above, given the picks before it. A plan only ends when no offer that fits would gain anything.
 - Each gain is the true one, `spent` is the sum of the costs, and both totals equal direct counts.
-- The other way's plan doesn't gain more, or as much for less. If it gains and costs the same, you get the one by value.
-- A plan gains at least as much as any single offer within the budget.
-- The order of the offers never changes a plan, or whether it's refused.
+- With no preference, the other way's plan doesn't gain more, or as much for less. If it gains and costs the same, you get the one by value.
+- If you prefer by gain, you get that plan. If you prefer by value, you get that plan unless a single offer within the budget gains more than it. An empty plan names the way that you preferred.
+- With or without a preference, a plan gains at least as much as any single offer within the budget.
+- The order of the offers never changes a plan. Neither that order nor a preference changes whether it's refused.
 
 Orders:
 - Each order from `random_orders`, `order_by` or `hubs_first` has every node exactly once, and `random_orders` makes as many as you ask for.
@@ -153,7 +162,7 @@ Input:
 ### What's only tested
 - That a mean and the share kept stay in range with totals of 2^63 or more, and that the share is exactly 1 if nothing is lost.
 - That random orders are equally likely, and that a seed repeats them.
-- Which `Problem` is given, that the order of the offers doesn't change it, and its message.
+- Which `Problem` is given, that neither the order of the offers nor a preference changes it, and its message.
 - That large networks are practical: test/large.stet runs two with a million nodes, and test/plan_speed.stet gives each plan on the grid of 50 by 50 a limit of 30 s. Neither runs the quadratic cases. The times above were measured by hand.
 
 The tests also compare curves, totals, picks, plans, ranked orders and summaries with a slow, plain model, which checks the definitions that the proofs are written in.
