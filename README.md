@@ -126,8 +126,8 @@ Curves:
 - None of those three ever increases as more nodes fail, and protecting more nodes never lowers any of them at any point.
 
 Protection:
-- Each pick has the largest gain over your orders, given the picks before it, and a tie goes to the lower node. The gain that's reported is the true one, and the picks together deliver the sum of their gains.
-- No node is picked twice, or if it's protected already. `protect` only stops short when no node would gain anything.
+- Each pick of `protect` has the largest gain in pairs over your orders, given the picks before it, and a tie goes to the lower node. The gain that's reported is the true one, and the picks together deliver the sum of their gains.
+- It never picks a node twice, or one that's protected already. It only stops short when no node would gain any pairs.
 - `total` and `total_pairs` are the sums of the direct counts.
 
 Plans, for each of the three measures:
@@ -135,7 +135,7 @@ Plans, for each of the three measures:
 - Each pick is the best by the plan's way, with exact comparisons and the ties above, given the picks before it. A plan only ends when no offer that fits would gain anything.
 - Each gain is the true one, `spent` is the sum of the costs, and both totals equal direct counts.
 - With no preference, the other way's plan doesn't gain more, or as much for less. If it gains and costs the same, you get the one by value.
-- If you prefer by gain, you get that plan. If you prefer by value, you get that plan unless a single offer within the budget gains more than it. An empty plan names the way that you preferred.
+- If you prefer by gain, you get that plan. If you prefer by value, you get that plan unless a single offer within the budget gains more than it, and then you get the one by gain. An empty plan names the way that you preferred.
 - With or without a preference, a plan gains at least as much as any single offer within the budget.
 - The order of the offers never changes a plan. Neither that order nor a preference changes whether it's refused.
 
@@ -145,24 +145,26 @@ Orders:
 
 Summaries:
 - The sharpest drop is a step of one of the curves, no step loses more, and every earlier one loses less. There's none only if no step loses anything.
-- Each point has a spread, whose lowest and highest are those of the curves there.
+- At each point, the lowest and highest values are those of the curves there.
 - The half-life is the first step at which the exact mean is at most half of what it started at. There's none only if it never falls that far, or started at 0.
-- A mean and the share kept each come from dividing two exact totals as F64s, and a mean is then held between its lowest and highest. The share is missing only if the measure starts at 0.
-- Rounding leaves a mean between its lowest and highest, as F64s, and the share kept from 0 to 1, whenever the totals that are divided are below 2^63.
+- Each mean and the share kept come from exact totals, which are only rounded to divide them as F64s. The share is missing only if the measure starts at 0.
+- Despite that rounding, a mean stays between the lowest and highest values, as F64s, and the share kept stays from 0 to 1. This is proved where the totals that are divided are below 2^63.
 
 Input:
 - `Network`, `random_orders`, `order_by`, `replay`, `summarize`, `total`, `total_pairs`, `protect` and `plan` accept all valid input, and refuse the rest.
-- Every call ends, no index is out of range and no sum overflows.
+- Every call ends, and no sum overflows. Nothing panics, apart from the two cases below.
 
 ### Where the proofs stop
-- Two panics are possible, and both are checked at run time. `Curve.value` and `Network.neighbor_count` panic if you ask for a step or a node that doesn't exist. `summarize`, `total`, `total_pairs`, `protect` and `plan` panic if their curves would have 2^63 points or more in all, which no machine has room for. That's the one call of `panic` that `stet add` reports, and it's proved that no smaller input reaches it.
-- A call can still run out of memory, and nothing is proved about how long it takes.
+- `Curve.value` and `Network.neighbor_count` panic if you ask for a step or a node that doesn't exist.
+- `summarize`, `total`, `total_pairs`, `protect` and `plan` panic if their curves would have 2^63 points or more in all, which no machine has room for. That's the one call of `panic` that `stet add` reports, and it's proved that no smaller input reaches it.
+- Valid input can still be too large for memory, as a network of 2^32 nodes usually is. That ends your program, and gives no `Problem`.
+- Nothing is proved about how long a call takes.
 - The proofs rely on what Stet's own libraries claim, as for sorting and shuffling.
 
 ### What's only tested
 - That a mean and the share kept stay in range with totals of 2^63 or more, and that the share is exactly 1 if nothing is lost.
 - That random orders are equally likely, and that a seed repeats them.
 - Which `Problem` is given, that neither the order of the offers nor a preference changes it, and its message.
-- That large networks are practical: test/large.stet runs two with a million nodes, and test/plan_speed.stet gives each plan on the grid of 50 by 50 a limit of 30 s. Neither runs the quadratic cases. The times above were measured by hand.
+- That large networks are practical: test/large.stet runs two with a million nodes, but makes no plan for them, and test/plan_speed.stet gives each plan on the grid of 50 by 50 a limit of 30 s. Neither runs the quadratic cases. The times above were measured by hand.
 
 The tests also compare curves, totals, picks, plans, ranked orders and summaries with a slow, plain model, which checks the definitions that the proofs are written in.
