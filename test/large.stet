@@ -2,12 +2,7 @@
 
 import crumble { Demand, Link, Network }
 import random
-
-data Mismatch { what: Text }
-
-fn confirm(holds: Bool, what: Str) {
-  if not holds { fail Mismatch { what } }
-}
+import ./support/checks { Mismatch, confirm }
 
 fn grid(side: Size) -> Network {
   var links = List<Link>(), demands = List<Demand>()

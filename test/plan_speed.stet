@@ -3,15 +3,10 @@
 
 import crumble { Demand, Link, Measure, Network, Offer, Way }
 import random
+import ./support/checks { confirm }
 
 const side = 50
 const node_count = side * side
-
-data Mismatch { what: Text }
-
-fn confirm(holds: Bool, what: Str) {
-  if not holds { fail Mismatch { what } }
-}
 
 fn grid(edit rng: random.Rng) -> Network {
   var links = List<Link>(), demands = List<Demand>()
