@@ -1,9 +1,11 @@
 // A network's demands mustn't slow the picks, totals or plans for pairs or the largest piece.
 
-import crumble { Network, Pick }
+import crumble { Measure, Network, Pick }
 import random
-import ./support/checks { confirm, promptly }
-import ./support/shapes { first_offers, grid, table_of_trips }
+import ./support/checks { confirm, keeps_pace, promptly }
+import ./support/shapes {
+  Attack, Shape, Traffic, draw_demands, draw_links, draw_order, first_offers, grid, table_of_trips,
+}
 
 fn check_pairs(network: Network, orders: [List<Int>]) {
   total = promptly("the total for pairs", () => crumble.total_pairs(network, orders))
@@ -34,11 +36,55 @@ fn check_lone_failures(network: Network) {
   confirm(picks == List.filled_by(5, node => Pick { node, gain: 2499 }), what)
 }
 
-fn main() {
+// With a thousand demands for each node, even one pass over them for each order would show.
+fn check_drawn(shape: Shape, traffic: Traffic, edit rng: random.Rng) {
+  links = draw_links(shape, 400, edit rng)
+  (bare, busy) =
+    (Network(400, links), Network(400, links, draw_demands(traffic, 400, 1000, edit rng)))
+  var orders = List<List<Int>>()
+  for attack in Attack.all {
+    order = draw_order(attack, bare, edit rng)
+    for length in [0, 1, rng.below(400), 400] { orders.push(copy order[..length]) }
+  }
+
+  what = "{shape.name}, demands {traffic.name}"
+  (offers, protected) = (first_offers(10), [rng.below(400)])
+  keeps_pace(
+    "picks on {what}",
+    2,
+    () => crumble.protect(busy, orders, 2, protected),
+    () => crumble.protect(bare, orders, 2, protected),
+  )
+  for measure in [Measure.pairs, :largest] {
+    keeps_pace(
+      "a total for {measure.name} on {what}",
+      2,
+      () => crumble.total(busy, orders, measure, protected),
+      () => crumble.total(bare, orders, measure, protected),
+    )
+    keeps_pace(
+      "a plan for {measure.name} on {what}",
+      2,
+      () => crumble.plan(busy, orders, measure, offers, 2, protected),
+      () => crumble.plan(bare, orders, measure, offers, 2, protected),
+    )
+  }
+}
+
+fn check_table_of_trips() {
   network = Network(2500, grid(50), table_of_trips(2500))
   var rng = random.new(1)
   orders = crumble.random_orders(network, 1000, edit rng).map(order => copy order[..250])
   check_pairs(network, orders)
   check_largest(network, orders[..100])
   check_lone_failures(network)
+}
+
+fn main() {
+  var rng = random.new(1)
+  for shape in Shape.all {
+    for traffic in Traffic.all { check_drawn(shape, traffic, edit rng) }
+  }
+
+  check_table_of_trips()
 }

@@ -1,6 +1,11 @@
 // Parts of large networks, for the scripts.
 
-import crumble { Demand, Link, Offer }
+import crumble { Demand, Link, Network, Offer }
+import random
+
+pub type Shape = row | grid | tree | star | two_hubs | towns | scale_free | scattered | dense
+pub type Traffic = from_first | to_twins | to_self | scattered
+pub type Attack = random | hubs_first | upward | downward
 
 // Its nodes are numbered row by row, from the first.
 pub fn grid(side: Size, first: Int = 0) -> List<Link> {
@@ -27,4 +32,62 @@ pub fn table_of_trips(node_count: Size) -> List<Demand> {
 // Offers the nodes from 0, at a cost of 1 each.
 pub fn first_offers(count: Size) -> List<Offer> {
   List.filled_by(count, node => Offer { node, cost: 1 })
+}
+
+// In each shape that has a root, a hub or a junction, it's node 0.
+pub fn draw_links(shape: Shape, node_count: Size, edit rng: random.Rng) -> List<Link> {
+  var links = List<Link>()
+  match shape {
+    :row => for from in 1..node_count { links.push(Link { from, to: from - 1 }) }
+    :grid => links = grid(node_count.isqrt())
+    :tree => for from in 1..node_count { links.push(Link { from, to: (from - 1) / 2 }) }
+    :star => for from in 1..node_count { links.push(Link { from, to: 0 }) }
+    :two_hubs => for end in 4..2 * node_count { links.push(Link { from: end / 2, to: end % 2 }) }
+    :towns => for first in [1, node_count / 2] {
+      links.append(grid((node_count / 2 - 1).isqrt(), first))
+      links.push(Link { from: 0, to: first })
+    }
+    :scale_free => for from in 1..node_count {
+      links.push(Link { from, to: rng.choice(links)?.to else 0 })
+      links.push(Link { from, to: rng.choice(links)?.from else 0 })
+    }
+    :scattered | :dense => for _ in 0..node_count * if shape is :dense { 30 } else { 2 } {
+      links.push(Link { from: rng.below(node_count), to: rng.below(node_count) })
+    }
+  }
+
+  links
+}
+
+pub fn draw_demands(
+  traffic: Traffic,
+  node_count: Size,
+  per_node: Size,
+  edit rng: random.Rng,
+) -> List<Demand> {
+  var demands = List<Demand>()
+  for to in 0..node_count {
+    for _ in 0..per_node {
+      from = match traffic {
+        :from_first => 0
+        :to_twins => (to + node_count / 2) % node_count
+        :to_self => to
+        :scattered => rng.below(node_count)
+      }
+
+      demands.push(Demand { from, to, amount: rng.between(1, 100) })
+    }
+  }
+
+  demands
+}
+
+// Has every node fail.
+pub fn draw_order(attack: Attack, network: Network, edit rng: random.Rng) -> List<Int> {
+  match attack {
+    :random => crumble.random_orders(network, 1, edit rng)[0]
+    :hubs_first => crumble.hubs_first(network)
+    :upward => List.filled_by(network.node_count, node => node)
+    :downward => List.filled_by(network.node_count, at => network.node_count - 1 - at)
+  }
 }
