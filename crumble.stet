@@ -21,7 +21,7 @@ import ./src/network as networks { degree }
 import ./src/offers as offering { are_offers, best_offer, check_offers, outranks }
 import ./src/problem
 import ./src/proofs/routes { counts_stay_up, total_from_fits }
-import ./src/survivors as surviving { Survivors, counts_are_direct, value_of }
+import ./src/survivors as surviving { Survivors, counts_are_direct, value_is_direct, value_of }
 import ./src/trials { add_trial_gains }
 
 pub type Network = networks.Network

@@ -26,7 +26,7 @@ pub fn add_gains(network: Network, order: [Int], is_protected: [Bool], edit tota
   }
 
   proof order_is_short(n, order)
-  survivors = Survivors.of(network, spared(order, is_protected))
+  survivors = Survivors.of(network, spared(order, is_protected), counts_demand: false)
   var is_up = copy survivors.is_up, prospects = Prospects(survivors.into_pieces())
   touch_survivors(network, is_up, edit prospects)
 

@@ -25,9 +25,7 @@ pub fn total(network: Network, orders: [List<Int>], measure: Measure, protected:
 
     proof total_over_fits(network, orders, measure, is_protected, at)
     proof total_from_fits(network, order, measure, is_protected, 0)
-    points = trace_curve(network, order, is_protected).points
-    proof points_add_up(network, order, measure, is_protected, points, 0)
-    sum += points.sum(point => i128(value_of(point, measure)))
+    sum += order_total(network, order, measure, is_protected)
   }
 
   sum

@@ -30,12 +30,13 @@ fn trace_curve(network: Network, order: [Int], is_protected: [Bool]) -> Curve {
   proved require is_order(network.node_count, order), is_protected.size == network.node_count
   claim is_counted_directly(network, order, is_protected, result.points)
 
-  var survivors = Survivors.of(network, spared(order, is_protected))
+  var survivors = Survivors.of(network, spared(order, is_protected), counts_demand: true)
   proof counts_are_direct(network, survivors)
   prove survivors.is_up == up_after(order, is_protected)
   var points = List.filled(order.size + 1, survivors.point())
   for step, node in reverse order {
     invariant survivors.is_exact(network)
+      and survivors.counts_demand
       and survivors.is_up == up_after(order[..step], is_protected)
     invariant every later in step..=order.size {
       is_direct_count(network, up_after(order[..later], is_protected), points[later])
@@ -43,11 +44,38 @@ fn trace_curve(network: Network, order: [Int], is_protected: [Bool]) -> Curve {
 
     proof step_back(order, is_protected, step)
     if not is_protected[node] { survivors.restore(network, node) }
+    proof counts_are_direct(network, survivors)
     points[step] = survivors.point()
   }
 
   proof direct_counts_decline(network, order, is_protected, points)
   Curve { points }
+}
+
+// Adds up one measure along an order's curve. Unlike a curve, it needn't count the demand served.
+fn order_total(network: Network, order: [Int], measure: Measure, is_protected: [Bool]) -> i128 {
+  proved require is_order(network.node_count, order), is_protected.size == network.node_count
+  claim result == total_from(network, order, measure, is_protected, 0)
+
+  counts_demand = measure is :served
+  var survivors = Survivors.of(network, spared(order, is_protected), counts_demand)
+  proof value_is_direct(network, survivors, measure)
+  prove survivors.is_up == up_after(order, is_protected)
+  var sum = i128(survivors.value(measure))
+  for step, node in reverse order {
+    invariant survivors.is_exact(network)
+      and survivors.counts_demand == counts_demand
+      and survivors.is_up == up_after(order[..step], is_protected)
+    invariant sum == total_from(network, order, measure, is_protected, step)
+
+    proof step_back(order, is_protected, step)
+    if not is_protected[node] { survivors.restore(network, node) }
+    proof value_is_direct(network, survivors, measure)
+    proof total_from_fits(network, order, measure, is_protected, step)
+    sum += survivors.value(measure)
+  }
+
+  sum
 }
 
 // Whether there's a point for the start and for each step, which equals a direct count after the

@@ -2,7 +2,7 @@
 
 part proofs/survivors
 
-import ./direct_count { is_connected, is_direct_count, reach }
+import ./direct_count { is_connected, is_direct_count, is_largest_piece, measured, reach }
 import ./failures { is_order, marks }
 import ./network { Demand, Network, is_linked }
 import ./pieces { Pieces, are_apart, is_merged, piece_size, sizes_after_merge }
@@ -35,25 +35,30 @@ pub fn value_of(point: Point, measure: Measure) -> Int {
 pub type Survivors {
   pub readonly is_up: List<Bool>,
   pub readonly pieces: Pieces,
-  largest: Int,
+  pub readonly largest: Int,
+  // A network may have far more demands than links, so they're only counted on request.
+  pub readonly counts_demand: Bool,
   served: Int,
 }
 
 // These nodes are up, and the rest are down.
-pub fn Survivors.of(network: Network, nodes: [Int]) -> Survivors {
+pub fn Survivors.of(network: Network, nodes: [Int], counts_demand: Bool) -> Survivors {
   proved require is_order(network.node_count, nodes)
   claim result.is_exact(network) and marks(result.is_up, network.node_count, nodes)
+  claim result.counts_demand == counts_demand
 
   var survivors = Survivors {
     is_up: List.filled(network.node_count, false),
     pieces: Pieces(network.node_count),
     largest: 0,
+    counts_demand,
     served: 0,
   }
 
   for at, node in nodes {
     invariant survivors.is_exact(network)
       and marks(survivors.is_up, network.node_count, nodes[..at])
+    invariant survivors.counts_demand == counts_demand
 
     survivors.restore(network, node)
   }
@@ -62,7 +67,19 @@ pub fn Survivors.of(network: Network, nodes: [Int]) -> Survivors {
 }
 
 pub fn Survivors.point(self) -> Point {
+  proved require @counts_demand
+
   Point { largest: @largest, pairs: @pieces.pairs, served: @served }
+}
+
+pub fn Survivors.value(self, measure: Measure) -> Int {
+  proved require @counts_demand or measure is not :served
+
+  match measure {
+    :largest => @largest
+    :pairs => @pieces.pairs
+    :served => @served
+  }
 }
 
 pub fn Survivors.into_pieces(take self) -> Pieces { @pieces }
@@ -71,6 +88,7 @@ pub fn Survivors.into_pieces(take self) -> Pieces { @pieces }
 pub fn Survivors.restore(edit self, network: Network, node: Int) {
   proved require @is_exact(network), @is_up.get(node) == false
   claim @is_exact(network) and @is_up == (old @is_up).with_item_at(node, true)
+  claim @counts_demand == old @counts_demand
 
   spec was_up = @is_up
   @is_up[node] = true
@@ -81,9 +99,13 @@ pub fn Survivors.restore(edit self, network: Network, node: Int) {
   proof served_fits(network, @is_up, @pieces.piece_of)
   prove every it in network.demands_at[node] { it.amount >= 0 }
   @largest = max(@largest, 1)
-  @served += network.demands_at[node].sum(it => if it.from == it.to { it.amount } else { 0 })
+  if @counts_demand {
+    @served += network.demands_at[node].sum(it => if it.from == it.to { it.amount } else { 0 })
+  }
+
   for at, neighbor in network.neighbors[node] {
     invariant @counts_pieces(network) and @is_up == was_up.with_item_at(node, true)
+    invariant @counts_demand == old @counts_demand
     invariant hold_links(network.links, was_up, @pieces.piece_of)
     invariant every other in network.neighbors[node][..at] {
       if @is_up.get(other) == true { @pieces.piece_of.get(other) == @pieces.piece_of.get(node) }
@@ -96,13 +118,18 @@ pub fn Survivors.restore(edit self, network: Network, node: Int) {
 fn Survivors.connect(edit self, network: Network, a: Int, b: Int) {
   proved require @counts_pieces(network), is_linked(network.links, a, b)
   proved require @is_up.get(a) == true, @is_up.get(b) == true
-  claim @counts_pieces(network) and @is_up == old @is_up
+  claim @counts_pieces(network) and @is_up == old @is_up and @counts_demand == old @counts_demand
   claim @pieces.piece_of[a] == @pieces.piece_of[b]
     and only_merges(old @pieces.piece_of, @pieces.piece_of)
 
   (small, large) = @pieces.separating(a, b) else return
   spec was = @pieces
-  joined = demand_between(network, @pieces, small, piece => piece == large)
+  joined = if @counts_demand {
+    demand_between(network, @pieces, small, piece => piece == large)
+  } else {
+    0
+  }
+
   @pieces.merge(small, large)
   proof merge_holds_together(network.links, @is_up, was.piece_of, @pieces.piece_of, a, b)
   proof demand_after_merge(network, @is_up, was, @pieces.piece_of, small, large)

@@ -38,7 +38,8 @@ pub fn add_trial_gains(
         + if nodes.has(v) { gain_from(network, order, measure, is_protected, v, 0) } else { 0 }
   }
 
-  var survivors = Survivors.of(network, spared(order, is_protected))
+  var survivors =
+    Survivors.of(network, spared(order, is_protected), counts_demand: measure is :served)
   var down = Set.of(nodes.filter(node => survivors.is_up.get(node) == false))
   for step, node in reverse order {
     invariant survivors.is_exact(network)
@@ -139,7 +140,7 @@ fn gain_in_largest(network: Network, survivors: Survivors, node: Int) -> Int {
     pieces.piece_of,
     node,
     nodes_in(pieces.piece_of, touched),
-    survivors.point().largest,
+    survivors.largest,
   )
   var size = 0
   for at, piece in touched {
@@ -154,7 +155,7 @@ fn gain_in_largest(network: Network, survivors: Survivors, node: Int) -> Int {
     size += pieces.size_of(piece)
   }
 
-  max(size - survivors.point().largest, 0)
+  max(size - survivors.largest, 0)
 }
 
 // The other pieces join the largest one at a time, so its members are never visited.

@@ -53,24 +53,6 @@ pub proof fn protection_never_hurts(
   )
 }
 
-proof fn points_add_up(
-  network: Network,
-  order: [Int],
-  measure: Measure,
-  is_protected: [Bool],
-  points: [Point],
-  step: Int,
-) {
-  require is_counted_directly(network, order, is_protected, points), 0 <= step <= points.size
-  decreases points.size - step
-  claim points[step..].sum(point => value_of(point, measure))
-    == total_from(network, order, measure, is_protected, step)
-
-  if step < points.size {
-    points_add_up(network, order, measure, is_protected, points, step + 1)
-  }
-}
-
 proof fn total_over_fits(
   network: Network,
   orders: [List<Int>],
