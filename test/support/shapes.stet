@@ -91,3 +91,8 @@ pub fn draw_order(attack: Attack, network: Network, edit rng: random.Rng) -> Lis
     :downward => List.filled_by(network.node_count, at => network.node_count - 1 - at)
   }
 }
+
+// A demand of 1 from node 0 to each of the others.
+pub fn from_first(node_count: Size) -> List<Demand> {
+  List.filled_by(node_count - 1, at => Demand { from: 0, to: at + 1, amount: 1 })
+}

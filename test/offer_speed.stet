@@ -1,0 +1,87 @@
+// A plan for demand or the largest piece mustn't be much slower than trying each offer by totals.
+
+import crumble { Demand, Link, Measure, Network, Offer, Plan }
+import random
+import ./support/checks { confirm, promptly }
+import ./support/shapes { first_offers, from_first, grid }
+
+// Makes a plan for one order, and confirms its time and its picks.
+fn timed_plan(
+  what: Str,
+  network: Network,
+  order: [Int],
+  measure: Measure,
+  offers: [Offer],
+  nodes: [Int],
+) -> Plan {
+  plan = promptly(what, () => crumble.plan(network, [copy order], measure, offers, nodes.size))
+  confirm(plan.way is :by_value and plan.picks.map(pick => pick.node) == nodes, what)
+  plan
+}
+
+fn random_order(network: Network) -> List<Int> {
+  var rng = random.new(1)
+  crumble.random_orders(network, 1, edit rng)[0]
+}
+
+fn check_radial() {
+  links = List.filled_by(299_999, at => Link { from: at + 1, to: at / 2 })
+  network = Network(300_000, links, from_first(300_000))
+  plan = timed_plan("a tree", network, random_order(network), :served, first_offers(11), [7])
+  confirm(
+    (plan.total_before, plan.total_after) == (4_638_278_135, 5_919_938_400),
+    "the tree's totals",
+  )
+}
+
+fn check_towns() {
+  junction = 180_000
+  roads = [Link { from: junction, to: 89_999 }, Link { from: junction, to: 90_000 }]
+  demands = List.filled_by(90_000, from => Demand { from, to: from + 90_000, amount: 1 })
+  network = Network(junction + 1, grid(300) + grid(300, 90_000) + roads, demands)
+  order = [junction] + List.filled_by(junction, node => node)
+  plan = timed_plan(
+    "two towns",
+    network,
+    order,
+    :served,
+    [Offer { node: junction, cost: 1 }],
+    [junction],
+  )
+  confirm((plan.total_before, plan.total_after) == (90_000, 4_050_135_000), "the towns' totals")
+}
+
+fn check_hub(measure: Measure, before: Int, after_one: Int, after_two: Int) {
+  links = List.filled_by(100_000, at => Link { from: 0, to: at + 1 })
+  network = Network(100_001, links, from_first(100_001))
+  (order, what) = (crumble.hubs_first(network), "a hub, for {measure.name}")
+  alone = timed_plan(what, network, order, measure, first_offers(1), [0])
+  confirm((alone.total_before, alone.total_after) == (before, after_one), "the totals of {what}")
+
+  among = timed_plan("{what}, among 100 offers", network, order, measure, first_offers(100), [0, 1])
+  confirm(
+    among.picks[1].gain == 100_000 and among.total_after == after_two,
+    "the pick after {what}",
+  )
+}
+
+// Here a total for each offer would be several times slower than the plan.
+fn check_grid() {
+  demands =
+    List.filled_by(1_000_000, from => Demand { from, to: 7919 * from % 1_000_000, amount: 1 })
+  network = Network(1_000_000, grid(1000), demands)
+  order = random_order(network)
+  for (measure, gain) in [(Measure.served, 696_894), (:largest, 362_310)] {
+    what = "a grid, for {measure.name}"
+    plan = timed_plan(what, network, order, measure, first_offers(11), [3])
+    confirm(plan.picks[0].gain == gain, "the gain on {what}")
+  }
+}
+
+fn main() {
+  check_grid()
+  check_towns()
+  check_radial()
+  check_hub(:served, 100_000, 5_000_150_000, 5_000_250_000)
+  check_hub(:largest, 200_001, 5_000_250_002, 5_000_350_002)
+}
