@@ -1,9 +1,11 @@
 // A plan for demand or the largest piece mustn't be much slower than trying each offer by totals.
 
-import crumble { Demand, Link, Measure, Network, Offer, Plan }
+import crumble { Demand, Link, Measure, Network, Offer, Plan, Way }
 import random
-import ./support/checks { confirm, promptly }
-import ./support/shapes { first_offers, from_first, grid }
+import ./support/checks { confirm, keeps_pace, promptly }
+import ./support/shapes {
+  Attack, Shape, Traffic, draw_demands, draw_links, draw_order, first_offers, from_first, grid,
+}
 
 // Makes a plan for one order, and confirms its time and its picks.
 fn timed_plan(
@@ -78,7 +80,60 @@ fn check_grid() {
   }
 }
 
+// Works out a plan with a total for each offer at each pick of each way, and returns its last
+// total. Every offer costs 1, so the two ways make the same picks.
+fn by_hand(
+  network: Network,
+  orders: [List<Int>],
+  measure: Measure,
+  offers: [Offer],
+  budget: Int,
+) -> i128 {
+  before = crumble.total(network, orders, measure)
+  var after = before
+  for _ in Way.all {
+    var picks = List<Int>()
+    after = before
+    for _ in 0..budget {
+      open = offers.map(offer => offer.node).filter(node => not picks.has(node))
+      totals =
+        open.map(node => (crumble.total(network, orders, measure, copy picks + [node]), -node))
+      best = totals.filter(it => it.0 > after).max() else break
+      after = best.0
+      picks.push(-best.1)
+    }
+  }
+
+  after
+}
+
+// At this size, revisiting a large part of the network at each step takes hundreds of totals.
+fn check_drawn(shape: Shape, traffic: Traffic, edit rng: random.Rng) {
+  node_count = 4000
+  links = draw_links(shape, node_count, edit rng)
+  demands = draw_demands(traffic, node_count, if rng.chance(0.5) { 1 } else { 20 }, edit rng)
+  network = Network(node_count, links, demands)
+  for attack in Attack.all {
+    length = if rng.chance(0.5) { node_count } else { rng.below(node_count) }
+    orders = [copy draw_order(attack, network, edit rng)[..length]]
+    (offers, budget) = (first_offers(rng.between(1, 5)), rng.between(1, 2))
+    for measure in [Measure.largest, :served] {
+      keeps_pace(
+        "{measure.name} on {shape.name}, demands {traffic.name}, failing {attack.name}",
+        5,
+        () => crumble.plan(network, orders, measure, offers, budget).total_after,
+        () => by_hand(network, orders, measure, offers, budget),
+      )
+    }
+  }
+}
+
 fn main() {
+  var rng = random.new(1)
+  for shape in Shape.all {
+    for traffic in Traffic.all { check_drawn(shape, traffic, edit rng) }
+  }
+
   check_grid()
   check_towns()
   check_radial()
