@@ -1,15 +1,30 @@
 // Why the pieces that a node touches say just what its return would add.
 
-part of trials
+part of junction
 
-// For each node, whether it's in one of these pieces.
-spec fn nodes_in(piece_of: [Int], pieces: [Int]) -> [Bool] {
+// For each node, whether it's in one of the touched pieces.
+spec fn Junction.group(self, piece_of: [Int]) -> [Bool] {
   opaque
 
   claim result.size == piece_of.size
-  claim every x, flag in result { flag == pieces.has(piece_of[x]) }
+  claim every x, flag in result { flag == @touched.has(piece_of[x]) }
 
-  piece_of.map(piece => pieces.has(piece))
+  piece_of.map(piece => @touched.has(piece))
+}
+
+// Whether the counts are those of the touched pieces, even if those aren't the ones that the node
+// borders.
+spec fn Junction.adds_up(self, network: Network, survivors: Survivors) -> Bool {
+  piece_of = survivors.pieces.piece_of
+  piece_of.size == network.node_count
+    and @size == group_size(@group(piece_of))
+    and @demand_across
+      == (if survivors.counts_demand {
+        demand_apart(network, piece_of, @group(piece_of))
+      } else {
+        0
+      })
+    and @own_demand == (if survivors.counts_demand { demand_to_self(network, @node) } else { 0 })
 }
 
 // Whether node v is down, and the group is the nodes of the pieces that it borders.
@@ -87,25 +102,31 @@ proof fn return_makes_piece(
   prove largest_piece(network, is_up) == max(group_size(group), largest)
 }
 
-// A demand's amount, if it's between two of the group's pieces, or from node v to itself.
-spec fn amount_joined(demand: Demand, piece_of: [Int], group: [Bool], v: Int) -> Int {
-  is_own = demand.from == v and demand.to == v
-  if is_own or is_apart(piece_of, group, demand.from, demand.to) { demand.amount } else { 0 }
+// The demand between a group's nodes that are in different pieces.
+spec fn demand_apart(network: Network, piece_of: [Int], group: [Bool]) -> Int {
+  network.demands.sum(it => if is_apart(piece_of, group, it.from, it.to) { it.amount } else { 0 })
 }
 
-spec fn demand_joined(network: Network, piece_of: [Int], group: [Bool], v: Int) -> Int {
-  network.demands.sum(it => amount_joined(it, piece_of, group, v))
+spec fn demand_to_self(network: Network, v: Int) -> Int {
+  network.demands.sum(it => if it.from == v and it.to == v { it.amount } else { 0 })
 }
 
-proof fn demand_joined_fits(network: Network, piece_of: [Int], group: [Bool], v: Int) {
-  claim 0 <= demand_joined(network, piece_of, group, v) <= Int.max_value()
+proof fn demand_across_fits(network: Network, piece_of: [Int], group: [Bool]) {
+  claim 0 <= demand_apart(network, piece_of, group) <= Int.max_value()
 }
 
-proof fn one_piece_demand(network: Network, piece_of: [Int], group: [Bool], piece: Int, v: Int) {
-  require 0 <= v < network.node_count, piece_of.size == network.node_count
-  require group == nodes_in(piece_of, [piece])
-  claim demand_joined(network, piece_of, group, v)
+proof fn own_demand_fits(network: Network, v: Int) {
+  require 0 <= v < network.node_count
+  claim 0 <= demand_to_self(network, v) <= Int.max_value()
+  claim demand_to_self(network, v)
     == network.demands_at[v].sum(it => if it.from == it.to { it.amount } else { 0 })
+}
+
+proof fn one_piece_counts(network: Network, piece_of: [Int], group: [Bool], piece: Int) {
+  require piece_of.size == network.node_count, group.size == piece_of.size
+  require every x, its in piece_of { group[x] == (its == piece) }
+  claim group_size(group) == piece_size(piece_of, piece)
+  claim demand_apart(network, piece_of, group) == 0
 }
 
 proof fn demand_gains_piece(
@@ -114,7 +135,6 @@ proof fn demand_gains_piece(
   was: [Bool],
   now: [Bool],
   piece: Int,
-  v: Int,
   is_joined: fn(Int) -> Bool,
 ) {
   spec (n, piece_of) = (network.node_count, pieces.piece_of)
@@ -124,35 +144,20 @@ proof fn demand_gains_piece(
     was[x] == is_joined(its) and now[x] == (was[x] or its == piece)
   }
 
-  claim demand_joined(network, piece_of, now, v)
-    == demand_joined(network, piece_of, was, v)
+  claim demand_apart(network, piece_of, now)
+    == demand_apart(network, piece_of, was)
       + demand_into(network, pieces.members[piece], piece_of, is_joined)
 }
 
 proof fn return_serves(network: Network, was_up: [Bool], piece_of: [Int], v: Int, group: [Bool]) {
+  spec gain = demand_apart(network, piece_of, group) + demand_to_self(network, v)
+
   require is_bordered(network, was_up, piece_of, v, group)
-  claim gain_now(network, was_up, :served, v) == demand_joined(network, piece_of, group, v)
+
+  claim gain_now(network, was_up, :served, v) == gain and gain <= Int.max_value()
 
   return_connects(network, was_up, piece_of, v, group)
   pieces_decide(network.links, was_up, piece_of)
   prove served_demand(network, was_up.with_item_at(v, true))
-    == served_demand(network, was_up) + demand_joined(network, piece_of, group, v)
-}
-
-// An order has at most 2^32 steps, and none gains more than an Int holds.
-proof fn gain_from_fits(
-  network: Network,
-  order: [Int],
-  measure: Measure,
-  is_protected: [Bool],
-  v: Int,
-  step: Int,
-) {
-  require is_order(network.node_count, order),
-    0 <= v < is_protected.size,
-    0 <= step <= order.size + 1
-  claim -(1 << 96) <= gain_from(network, order, measure, is_protected, v, step) <= 1 << 96
-
-  order_is_short(network.node_count, order)
-  total_from_fits(network, order, measure, is_protected, step)
+    == served_demand(network, was_up) + gain
 }
