@@ -16,12 +16,19 @@ pub type Junction {
   pub readonly node: Int,
   // The pieces that the node's return would join. Its own is one of them.
   touched: Set<Int>,
-  // The nodes in those pieces.
-  size: Int,
-  // The demand between two of those pieces, and from the node to itself. Both stay 0 unless the
-  // survivors count demand.
-  demand_across: Int,
+  tally: Tally,
+  // The demand from the node to itself, or 0 if the survivors don't count demand.
   own_demand: Int,
+}
+
+// The counts for some pieces.
+type Tally {
+  // The nodes in them.
+  size: Int,
+  // The demand between two of them, or 0 if the survivors don't count demand.
+  demand_across: Int,
+  // Roughly how many nodes, links and demands were visited to count them.
+  effort: F64,
 }
 
 pub fn Junction.new(network: Network, survivors: Survivors, node: Int) -> Junction {
@@ -32,24 +39,20 @@ pub fn Junction.new(network: Network, survivors: Survivors, node: Int) -> Juncti
 
   pieces = survivors.pieces
   var first = pieces.piece_of[node], own_demand = 0
+  var effort = F64(network.neighbors[node].size)
   if survivors.counts_demand {
     // The other pieces join the largest one at a time, so its members are never visited.
     first = largest_touched(network, survivors, node)
     proof own_demand_fits(network, node)
     prove every it in network.demands_at[node] { it.amount >= 0 }
     own_demand = network.demands_at[node].sum(it => if it.from == it.to { it.amount } else { 0 })
+    effort += F64(network.demands_at[node].size)
   }
 
   var touched = Set<Int>()
   touched.add(first)
-  var junction = Junction {
-    node,
-    touched,
-    size: pieces.size_of(first),
-    demand_across: 0,
-    own_demand,
-  }
-
+  tally = Tally { size: pieces.size_of(first), demand_across: 0, effort }
+  var junction = Junction { node, touched, tally, own_demand }
   proof one_piece_counts(network, piece_of, junction.group(piece_of), first)
   junction.join(network, survivors, pieces.piece_of[node])
   for at, neighbor in network.neighbors[node] {
@@ -72,6 +75,8 @@ pub fn Junction.new(network: Network, survivors: Survivors, node: Int) -> Juncti
 
   junction
 }
+
+pub fn Junction.effort(self) -> F64 { @tally.effort }
 
 // Returns what the node's return would add to the largest piece or the demand served.
 pub fn Junction.gain(
@@ -96,7 +101,45 @@ pub fn Junction.gain(
     survivors.largest,
   )
   proof return_serves(network, survivors.is_up, piece_of, @node, @group(piece_of))
-  if measure is :largest { max(@size - survivors.largest, 0) } else { @demand_across + @own_demand }
+  if measure is :largest {
+    max(@tally.size - survivors.largest, 0)
+  } else {
+    @tally.demand_across + @own_demand
+  }
+}
+
+// Call this just before another node returns, with that node's junction. If the two nodes are
+// linked or touch the same piece, this one will then touch all that the other does.
+//
+// It counts the other's pieces but doesn't list them, since they're about to be one piece, and a
+// hub's would take a lot of memory in each junction. The other node stands for them until then.
+pub fn Junction.before_return(edit self, network: Network, survivors: Survivors, other: Junction) {
+  meets =
+    network.neighbors[other.node].has(@node) or other.touched.any(piece => @touched.has(piece))
+  if not meets { return }
+  for at in 0..other.touched.size {
+    piece = other.touched.key_at(at)
+    if @touched.has(piece) { continue }
+    @tally.add(network, survivors, piece, it => @touched.has(it) or other.lists_before(it, at))
+  }
+
+  @touched.add(other.node)
+}
+
+// Call this just after. The other's pieces are one piece now, and the demand across them is served.
+pub fn Junction.after_return(edit self, survivors: Survivors, other: Junction) {
+  if not @touched.has(other.node) { return }
+  merged = survivors.pieces.piece_of[other.node]
+  for piece in other.touched {
+    if piece != merged { @touched.swap_remove(piece) }
+  }
+
+  @touched.add(merged)
+  @tally.demand_across -= other.tally.demand_across
+}
+
+fn Junction.lists_before(self, piece: Int, at: Int) -> Bool {
+  @touched.position(piece) is some(position) and position < at
 }
 
 // Adds a piece, unless it's here already.
@@ -111,20 +154,37 @@ fn Junction.join(edit self, network: Network, survivors: Survivors, piece: Int) 
 
   if @touched.has(piece) { return }
   spec was = @group(piece_of)
-  added = if survivors.counts_demand {
-    demand_between(network, survivors.pieces, piece, other => @touched.has(other))
-  } else {
-    0
-  }
-
-  spec now = with_piece(piece_of, was, piece, true)
-  proof group_gains_piece(piece_of, was, now, piece)
-  proof demand_gains_piece(network, survivors.pieces, was, now, piece, other => @touched.has(other))
-  proof demand_across_fits(network, piece_of, now)
+  prove nodes_where(piece_of, other => @touched.has(other)) == was
+  @tally.add(network, survivors, piece, other => @touched.has(other))
   @touched.add(piece)
-  prove @group(piece_of) == now
-  @size += survivors.pieces.size_of(piece)
-  @demand_across += added
+  prove @group(piece_of) == with_piece(piece_of, was, piece, true)
+}
+
+// Counts one more piece, and visits only its members to do so.
+fn Tally.add(
+  edit self,
+  network: Network,
+  survivors: Survivors,
+  piece: Int,
+  is_counted: pure fn(Int) -> Bool,
+) {
+  spec piece_of = survivors.pieces.piece_of
+  spec was = nodes_where(piece_of, is_counted)
+  spec now = with_piece(piece_of, was, piece, true)
+
+  proved require @counts(network, survivors, was),
+    0 <= piece < network.node_count,
+    not is_counted(piece)
+  claim @counts(network, survivors, now)
+
+  pieces = survivors.pieces
+  proof group_gains_piece(piece_of, was, now, piece)
+  proof demand_gains_piece(network, pieces, was, now, piece, is_counted)
+  proof demand_across_fits(network, piece_of, now)
+  @size += pieces.size_of(piece)
+  if not survivors.counts_demand { return }
+  @demand_across += demand_between(network, pieces, piece, is_counted)
+  for member in pieces.members[piece] { @effort += F64(1 + network.demands_at[member].size) }
 }
 
 fn largest_touched(network: Network, survivors: Survivors, node: Int) -> Int {

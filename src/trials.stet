@@ -2,6 +2,12 @@
 //
 // At each point of a backward replay, it asks what the return of each node that's down would join.
 // So unlike the gains in pairs, these take time for each of those nodes in each step.
+//
+// There are two ways to have a node's junction. Making it afresh is usually cheapest, but for a hub
+// or a node between large pieces, that visits much of the network in every step. Keeping it up to
+// date visits the network about once in all, which is too much for a short order with many nodes to
+// try. So it's made afresh until that has cost a share of one such visit, and is kept from then on.
+// The gains are the same either way, and no node costs more than a few replays of its own would.
 
 import ./direct_count { gain_from, gain_now, up_after }
 import ./failures { are_nodes, is_order, order_is_short, spared, step_back }
@@ -9,6 +15,9 @@ import ./junction { Junction }
 import ./network { Network }
 import ./proofs/routes { gain_at_point, total_from_fits }
 import ./survivors { Measure, Survivors }
+
+// Keeping a junction costs about this much in each step too, so only effort beyond it is counted.
+const effort_per_step = 8.0
 
 // Adds to each of these nodes' totals what protecting it as well would add over the order's steps.
 pub fn add_trial_gains(
@@ -34,6 +43,7 @@ pub fn add_trial_gains(
   var survivors =
     Survivors.of(network, spared(order, is_protected), counts_demand: measure is :served)
   var down = Set.of(nodes.filter(node => survivors.is_up.get(node) == false))
+  var efforts = List.filled(network.node_count, 0.0), kept = Map<Int, Junction>()
   for step, node in reverse order {
     invariant survivors.is_exact(network)
       and survivors.counts_demand == (measure is :served)
@@ -56,7 +66,7 @@ pub fn add_trial_gains(
       gain_from_fits(network, order, measure, is_protected, v, step + 2)
     }
 
-    try_returns(network, survivors, measure, down, edit totals)
+    try_returns(network, survivors, measure, down, edit efforts, edit kept, edit totals)
     prove every v in 0..n {
       totals[v]
         == (old totals)[v]
@@ -70,7 +80,7 @@ pub fn add_trial_gains(
     }
 
     if is_protected[node] { continue }
-    survivors.restore(network, node)
+    restore(network, node, edit survivors, edit kept)
     down.swap_remove(node)
   }
 
@@ -88,6 +98,8 @@ fn try_returns(
   survivors: Survivors,
   measure: Measure,
   down: Set<Int>,
+  edit efforts: List<F64>,
+  edit kept: Map<Int, Junction>,
   edit totals: List<i128>,
 ) {
   proved require measure is not :pairs,
@@ -106,6 +118,7 @@ fn try_returns(
         + if down.has(v) { gain_now(network, survivors.is_up, measure, v) } else { 0 }
   }
 
+  limit = effort_to_keep(network, measure)
   for node in down {
     invariant every v in 0..totals.size {
       is_done = down.has(v) and not _rest.has(v)
@@ -114,8 +127,35 @@ fn try_returns(
           + if is_done { gain_now(network, survivors.is_up, measure, v) } else { 0 }
     }
 
-    totals[node] += Junction(network, survivors, node).gain(proof_only(network), survivors, measure)
+    if kept.get(node) is some(junction) {
+      totals[node] += junction.gain(proof_only(network), survivors, measure)
+      continue
+    }
+
+    junction = Junction(network, survivors, node)
+    totals[node] += junction.gain(proof_only(network), survivors, measure)
+    if junction.effort() <= effort_per_step { continue }
+    efforts[node] += junction.effort() - effort_per_step
+    if efforts[node] > limit { kept[node] = junction }
   }
+}
+
+// Half a visit to each node, and to each end of a link or a demand. The share was found by
+// timing: with more, plans on hubs are slower, and with less, those on large grids are.
+fn effort_to_keep(network: Network, measure: Measure) -> F64 {
+  demand_count = if measure is :served { network.demands.size } else { 0 }
+  F64(network.node_count + 2 * network.links.size + 2 * demand_count) / 2.0
+}
+
+// Brings back a node that's down, and brings the junctions that are kept up to date.
+fn restore(network: Network, node: Int, edit survivors: Survivors, edit kept: Map<Int, Junction>) {
+  kept.swap_remove(node)
+  if kept.is_empty() { return survivors.restore(network, node) }
+
+  returning = Junction(network, survivors, node)
+  for _, edit junction in kept { junction.before_return(network, survivors, returning) }
+  survivors.restore(network, node)
+  for _, edit junction in kept { junction.after_return(survivors, returning) }
 }
 
 // An order has at most 2^32 steps, and none gains more than an Int holds.

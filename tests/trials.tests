@@ -1,4 +1,4 @@
-import crumble { Demand, Measure, Network }
+import crumble { Demand, Link, Measure, Network }
 import random
 import ../src/failures { mark }
 import ../src/trials { add_trial_gains }
@@ -51,5 +51,22 @@ test "in larger networks, every node's gain equals a replay with and without it"
   without = crumble.total(network, [order], measure)
   for node, gain in gains_of(network, order, measure, [], List.filled_by(80, node => node)) {
     expect gain == crumble.total(network, [order], measure, [node]) - without
+  }
+}
+
+// The hubs' junctions come to be kept, at different steps, while most others are made afresh.
+test "with hubs, every node's gain equals a replay with and without it" {
+  var rng = random.new(each(0..10))
+  measure = each(Measure.largest, :served)
+  sparse = random_network(edit rng, 80)
+  var links = copy sparse.links
+  for to in 0..80 { links.push(Link { from: rng.below(4), to }) }
+  network = Network(80, links, sparse.demands)
+  var order = crumble.hubs_first(network)
+  rng.shuffle(edit order[..rng.between(0, 80)])
+  protected = [rng.below(80)]
+  without = crumble.total(network, [order], measure, protected)
+  for node, gain in gains_of(network, order, measure, protected, order) {
+    expect gain == crumble.total(network, [order], measure, [protected[0], node]) - without
   }
 }

@@ -15,16 +15,27 @@ spec fn Junction.group(self, piece_of: [Int]) -> [Bool] {
 // Whether the counts are those of the touched pieces, even if those aren't the ones that the node
 // borders.
 spec fn Junction.adds_up(self, network: Network, survivors: Survivors) -> Bool {
+  @tally.counts(network, survivors, @group(survivors.pieces.piece_of))
+    and @own_demand == if survivors.counts_demand { demand_to_self(network, @node) } else { 0 }
+}
+
+// For each node, whether its piece passes a test.
+spec fn nodes_where(piece_of: [Int], passes: fn(Int) -> Bool) -> [Bool] {
+  opaque
+
+  claim result.size == piece_of.size
+  claim every x, flag in result { flag == passes(piece_of[x]) }
+
+  piece_of.map(piece => passes(piece))
+}
+
+// Whether these are the counts for a group of nodes.
+spec fn Tally.counts(self, network: Network, survivors: Survivors, group: [Bool]) -> Bool {
   piece_of = survivors.pieces.piece_of
   piece_of.size == network.node_count
-    and @size == group_size(@group(piece_of))
+    and @size == group_size(group)
     and @demand_across
-      == (if survivors.counts_demand {
-        demand_apart(network, piece_of, @group(piece_of))
-      } else {
-        0
-      })
-    and @own_demand == (if survivors.counts_demand { demand_to_self(network, @node) } else { 0 })
+      == if survivors.counts_demand { demand_apart(network, piece_of, group) } else { 0 }
 }
 
 // Whether node v is down, and the group is the nodes of the pieces that it borders.
