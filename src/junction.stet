@@ -6,8 +6,8 @@ import ./direct_count {
   gain_now, is_connected, is_largest_piece, largest_piece, reach, served_demand,
 }
 import ./gains { borders, joined_to, return_joins_group }
-import ./network { Demand, Network, is_linked }
-import ./pieces { Pieces, piece_size }
+import ./network { Link, Network, is_linked }
+import ./pieces { Pieces, keeps_numbers, piece_size }
 import ./proofs/routes { are_exact, pieces_decide }
 import ./prospects { group_gains_piece, group_size, is_apart, with_piece }
 import ./survivors { Measure, Survivors, counts_are_direct, demand_between, demand_into }
@@ -58,6 +58,7 @@ pub fn Junction.new(network: Network, survivors: Survivors, node: Int) -> Juncti
   for at, neighbor in network.neighbors[node] {
     invariant junction.node == node and junction.adds_up(network, survivors)
     invariant junction.touched.has(piece_of[node])
+      and every piece in junction.touched { piece_of.get(piece) == piece }
     invariant every x, piece in piece_of {
       if junction.touched.has(piece) { borders(network.links, survivors.is_up, piece_of, node, x) }
     }
@@ -114,32 +115,87 @@ pub fn Junction.gain(
 // It counts the other's pieces but doesn't list them, since they're about to be one piece, and a
 // hub's would take a lot of memory in each junction. The other node stands for them until then.
 pub fn Junction.before_return(edit self, network: Network, survivors: Survivors, other: Junction) {
+  spec piece_of = survivors.pieces.piece_of
+
+  proved require survivors.is_exact(network), @node != other.node
+  proved require @is_exact(network, survivors), other.is_exact(network, survivors)
+  claim @node == old @node and @awaits(network, survivors, other)
+
   meets =
     network.neighbors[other.node].has(@node) or other.touched.any(piece => @touched.has(piece))
-  if not meets { return }
-  for at in 0..other.touched.size {
-    piece = other.touched.key_at(at)
-    if @touched.has(piece) { continue }
-    @tally.add(network, survivors, piece, it => @touched.has(it) or other.lists_before(it, at))
+  prove network.neighbors[other.node].has(@node) == is_linked(network.links, @node, other.node)
+  proof junctions_meet(network, survivors, self, other)
+  if not meets {
+    prove @group_with(piece_of, other) == @group(piece_of)
+    return
   }
 
+  prove @group_so_far(piece_of, other, 0) == @group(piece_of)
+  for at in 0..other.touched.size {
+    invariant @tally.counts(network, survivors, @group_so_far(piece_of, other, at))
+
+    piece = other.touched.key_at(at)
+    spec (was, now) = (@group_so_far(piece_of, other, at), @group_so_far(piece_of, other, at + 1))
+    prove now == with_piece(piece_of, was, piece, true)
+    if @touched.has(piece) {
+      prove now == was
+      continue
+    }
+
+    prove nodes_where(piece_of, it => @touched.has(it) or is_before(other.touched, it, at)) == was
+    @tally.add(
+      network,
+      survivors,
+      piece,
+      it => @touched.has(it) or is_before(other.touched, it, at),
+    )
+  }
+
+  spec all = @group_so_far(piece_of, other, other.touched.size)
   @touched.add(other.node)
+  prove @group_with(piece_of, other) == all
 }
 
 // Call this just after. The other's pieces are one piece now, and the demand across them is served.
-pub fn Junction.after_return(edit self, survivors: Survivors, other: Junction) {
-  if not @touched.has(other.node) { return }
+pub fn Junction.after_return(
+  edit self,
+  network: ProofOnly<Network>,
+  was: ProofOnly<Survivors>,
+  survivors: Survivors,
+  other: Junction,
+) {
+  spec piece_of = survivors.pieces.piece_of
+
+  proved require has_returned(network, was, survivors, other), @awaits(network, was, other)
+  claim @node == old @node and @is_exact(network, survivors)
+
+  spec group = @group_with(was.pieces.piece_of, other)
+  proof junction_after_return(network, was, survivors, self, other)
+  if not @touched.has(other.node) {
+    prove @group(piece_of) == group
+    return
+  }
+
   merged = survivors.pieces.piece_of[other.node]
   for piece in other.touched {
+    invariant every it: Int {
+      other.touched.has(it) or @touched.has(it) == (old @touched).has(it)
+    }
+
+    invariant every it in @touched {
+      (old @touched).has(it) and (it == merged or not other.touched.has(it) or _rest.has(it))
+    }
+
     if piece != merged { @touched.swap_remove(piece) }
   }
 
   @touched.add(merged)
   @tally.demand_across -= other.tally.demand_across
+  prove @group(piece_of) == group
 }
 
-fn Junction.lists_before(self, piece: Int, at: Int) -> Bool {
-  @touched.position(piece) is some(position) and position < at
+fn is_before(pieces: Set<Int>, piece: Int, at: Int) -> Bool {
+  pieces.position(piece) is some(position) and position < at
 }
 
 // Adds a piece, unless it's here already.
@@ -214,5 +270,38 @@ pub spec fn Junction.is_exact(self, network: Network, survivors: Survivors) -> B
   opaque
   piece_of = survivors.pieces.piece_of
   @adds_up(network, survivors)
+    and (every piece in @touched { piece_of.get(piece) == piece })
     and is_bordered(network, survivors.is_up, piece_of, @node, @group(piece_of))
+}
+
+// Whether the junction is ready for the other node's return. If the two meet, it has the counts for
+// the pieces of both, and lists the other node.
+pub spec fn Junction.awaits(self, network: Network, survivors: Survivors, other: Junction) -> Bool {
+  opaque
+  (links, is_up, piece_of) = (network.links, survivors.is_up, survivors.pieces.piece_of)
+  @node != other.node
+    and is_up.get(@node) == false
+    and @tally.counts(network, survivors, @group_with(piece_of, other))
+    and @own_demand == (if survivors.counts_demand { demand_to_self(network, @node) } else { 0 })
+    and @touched.has(other.node) == would_meet(links, is_up, piece_of, @node, other.node)
+    and (every piece in @touched { piece_of.get(piece) == piece })
+    and every x, piece in piece_of {
+      x == other.node or @touched.has(piece) == borders(links, is_up, piece_of, @node, x)
+    }
+}
+
+// Whether the only change is that the junction's node has returned.
+pub spec fn has_returned(
+  network: Network,
+  was: Survivors,
+  now: Survivors,
+  junction: Junction,
+) -> Bool {
+  was.is_exact(network)
+    and now.is_exact(network)
+    and junction.is_exact(network, was)
+    and was.is_up.get(junction.node) == false
+    and now.is_up == was.is_up.with_item_at(junction.node, true)
+    and now.counts_demand == was.counts_demand
+    and keeps_numbers(was.pieces.piece_of, now.pieces.piece_of)
 }

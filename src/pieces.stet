@@ -47,6 +47,11 @@ pub spec fn is_merged(was: [Int], now: [Int], small: Int, large: Int) -> Bool {
   }
 }
 
+// Whether each piece has a number that some piece had before.
+pub spec fn keeps_numbers(was: [Int], now: [Int]) -> Bool {
+  every piece in now { was.get(piece) == piece }
+}
+
 // Whether these are the numbers of two different pieces.
 pub spec fn are_apart(piece_of: [Int], a: Int, b: Int) -> Bool {
   a != b and piece_of.get(a) == a and piece_of.get(b) == b

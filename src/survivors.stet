@@ -5,7 +5,7 @@ part proofs/survivors
 import ./direct_count { is_connected, is_direct_count, is_largest_piece, measured, reach }
 import ./failures { is_order, marks }
 import ./network { Demand, Network, is_linked }
-import ./pieces { Pieces, are_apart, is_merged, piece_size, sizes_after_merge }
+import ./pieces { Pieces, are_apart, is_merged, keeps_numbers, piece_size, sizes_after_merge }
 import ./proofs/routes {
   hold_links, hold_together, merge_holds_together, only_merges, pieces_count_pairs, pieces_decide,
   return_holds_together,
@@ -89,6 +89,7 @@ pub fn Survivors.restore(edit self, network: Network, node: Int) {
   proved require @is_exact(network), @is_up.get(node) == false
   claim @is_exact(network) and @is_up == (old @is_up).with_item_at(node, true)
   claim @counts_demand == old @counts_demand
+  claim keeps_numbers(old @pieces.piece_of, @pieces.piece_of)
 
   spec was_up = @is_up
   @is_up[node] = true
@@ -106,6 +107,7 @@ pub fn Survivors.restore(edit self, network: Network, node: Int) {
   for at, neighbor in network.neighbors[node] {
     invariant @counts_pieces(network) and @is_up == was_up.with_item_at(node, true)
     invariant @counts_demand == old @counts_demand
+    invariant keeps_numbers(old @pieces.piece_of, @pieces.piece_of)
     invariant hold_links(network.links, was_up, @pieces.piece_of)
     invariant every other in network.neighbors[node][..at] {
       if @is_up.get(other) == true { @pieces.piece_of.get(other) == @pieces.piece_of.get(node) }
@@ -121,6 +123,7 @@ fn Survivors.connect(edit self, network: Network, a: Int, b: Int) {
   claim @counts_pieces(network) and @is_up == old @is_up and @counts_demand == old @counts_demand
   claim @pieces.piece_of[a] == @pieces.piece_of[b]
     and only_merges(old @pieces.piece_of, @pieces.piece_of)
+  claim keeps_numbers(old @pieces.piece_of, @pieces.piece_of)
 
   (small, large) = @pieces.separating(a, b) else return
   spec was = @pieces

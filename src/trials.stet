@@ -11,7 +11,7 @@
 
 import ./direct_count { gain_from, gain_now, up_after }
 import ./failures { are_nodes, is_order, order_is_short, spared, step_back }
-import ./junction { Junction }
+import ./junction { Junction, has_returned }
 import ./network { Network }
 import ./proofs/routes { gain_at_point, total_from_fits }
 import ./survivors { Measure, Survivors }
@@ -48,6 +48,7 @@ pub fn add_trial_gains(
     invariant survivors.is_exact(network)
       and survivors.counts_demand == (measure is :served)
       and survivors.is_up == up_after(order[..step], is_protected)
+    invariant efforts.size == n and are_exact(network, survivors, kept)
     invariant every v in 0..n { down.has(v) == (nodes.has(v) and not survivors.is_up[v]) }
     invariant every v in 0..n {
       totals[v]
@@ -106,11 +107,13 @@ fn try_returns(
     survivors.counts_demand == (measure is :served),
     survivors.is_exact(network),
     totals.size == network.node_count
+  proved require efforts.size == network.node_count, are_exact(network, survivors, kept)
   proved require every node in down { survivors.is_up.get(node) == false }
   proved require every total in totals {
     -(1 << 126) - (1 << 96) <= total <= (1 << 126) + (1 << 96)
   }
 
+  claim efforts.size == network.node_count and are_exact(network, survivors, kept)
   claim totals.size == network.node_count
   claim every v in 0..totals.size {
     totals[v]
@@ -120,6 +123,7 @@ fn try_returns(
 
   limit = effort_to_keep(network, measure)
   for node in down {
+    invariant efforts.size == network.node_count and are_exact(network, survivors, kept)
     invariant every v in 0..totals.size {
       is_done = down.has(v) and not _rest.has(v)
       totals[v]
@@ -149,13 +153,33 @@ fn effort_to_keep(network: Network, measure: Measure) -> F64 {
 
 // Brings back a node that's down, and brings the junctions that are kept up to date.
 fn restore(network: Network, node: Int, edit survivors: Survivors, edit kept: Map<Int, Junction>) {
+  proved require survivors.is_exact(network), survivors.is_up.get(node) == false
+  proved require are_exact(network, survivors, kept)
+  claim survivors.is_exact(network) and survivors.counts_demand == old survivors.counts_demand
+  claim survivors.is_up == (old survivors.is_up).with_item_at(node, true)
+  claim are_exact(network, survivors, kept)
+
   kept.swap_remove(node)
   if kept.is_empty() { return survivors.restore(network, node) }
 
   returning = Junction(network, survivors, node)
+  spec was = survivors
   for _, edit junction in kept { junction.before_return(network, survivors, returning) }
+  prove every v, junction in kept {
+    junction.node == v and junction.awaits(network, was, returning)
+  }
+
   survivors.restore(network, node)
-  for _, edit junction in kept { junction.after_return(survivors, returning) }
+  prove has_returned(network, was, survivors, returning)
+  for _, edit junction in kept {
+    junction.after_return(proof_only(network), proof_only(was), survivors, returning)
+  }
+}
+
+spec fn are_exact(network: Network, survivors: Survivors, kept: Map<Int, Junction>) -> Bool {
+  every node, junction in kept {
+    junction.node == node and junction.is_exact(network, survivors)
+  }
 }
 
 // An order has at most 2^32 steps, and none gains more than an Int holds.

@@ -19,8 +19,9 @@ test "a junction that's kept gains what a direct count does, as each other node 
   for step in reverse 1..order.size {
     returning = Junction(network, survivors, order[step])
     junction.before_return(network, survivors, returning)
+    was = copy survivors
     survivors.restore(network, order[step])
-    junction.after_return(survivors, returning)
+    junction.after_return(proof_only(network), proof_only(was), survivors, returning)
     gain = value_of(direct_count(network, order[..step], [node]), measure)
       - value_of(direct_count(network, order[..step], []), measure)
     expect junction.gain(proof_only(network), survivors, measure) == gain

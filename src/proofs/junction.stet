@@ -172,3 +172,174 @@ proof fn return_serves(network: Network, was_up: [Bool], piece_of: [Int], v: Int
   prove served_demand(network, was_up.with_item_at(v, true))
     == served_demand(network, was_up) + gain
 }
+
+// The rest says why a junction that's kept stays exact.
+
+// Whether two nodes that are down are linked, or border the same piece.
+spec fn would_meet(links: [Link], is_up: [Bool], piece_of: [Int], v: Int, u: Int) -> Bool {
+  opaque
+  is_linked(links, v, u) or any x in 0..piece_of.size {
+    borders(links, is_up, piece_of, v, x) and borders(links, is_up, piece_of, u, x)
+  }
+}
+
+// The junction's group, with the other's too if it lists the other's node.
+spec fn Junction.group_with(self, piece_of: [Int], other: Junction) -> [Bool] {
+  opaque
+
+  claim result.size == piece_of.size
+  claim every x, flag in result {
+    flag
+      == (@touched.has(piece_of[x])
+        or (@touched.has(other.node) and other.touched.has(piece_of[x])))
+  }
+
+  piece_of.map(
+    piece => @touched.has(piece) or (@touched.has(other.node) and other.touched.has(piece))
+  )
+}
+
+// The junction's group, with the first few of the other's pieces.
+spec fn Junction.group_so_far(self, piece_of: [Int], other: Junction, count: Int) -> [Bool] {
+  nodes_where(
+    piece_of,
+    piece => @touched.has(piece) or (other.touched.position(piece) is some(at) and at < count),
+  )
+}
+
+// A node that's down is alone in its piece, which no other node borders.
+proof fn down_is_alone(network: Network, survivors: Survivors, u: Int) {
+  spec piece_of = survivors.pieces.piece_of
+
+  require survivors.is_exact(network), survivors.is_up.get(u) == false
+
+  claim every x, piece in piece_of { (piece == u) == (x == u) }
+  claim every v in 0..piece_of.size {
+    borders(network.links, survivors.is_up, piece_of, v, u) == (v == u)
+  }
+
+  prove piece_of[piece_of[u]] == piece_of[u]
+  prove piece_of[u] == u
+}
+
+proof fn junctions_meet(network: Network, survivors: Survivors, mine: Junction, other: Junction) {
+  spec (links, is_up, piece_of) = (network.links, survivors.is_up, survivors.pieces.piece_of)
+
+  require survivors.is_exact(network), mine.node != other.node
+  require mine.is_exact(network, survivors), other.is_exact(network, survivors)
+
+  claim not mine.touched.has(other.node) and other.touched.has(other.node)
+  claim every x, piece in piece_of { (piece == other.node) == (x == other.node) }
+  claim would_meet(links, is_up, piece_of, mine.node, other.node)
+    == (is_linked(links, mine.node, other.node)
+      or any piece in other.touched { mine.touched.has(piece) })
+
+  down_is_alone(network, survivors, other.node)
+  prove every x, piece in piece_of {
+    mine.touched.has(piece) == borders(links, is_up, piece_of, mine.node, x)
+  }
+
+  prove every x, piece in piece_of {
+    other.touched.has(piece) == borders(links, is_up, piece_of, other.node, x)
+  }
+}
+
+// Whether the nodes of the group are now one piece, and the other pieces are as they were.
+spec fn is_one_piece(was: [Int], now: [Int], group: [Bool]) -> Bool {
+  now.size == was.size and group.size == was.size and every a in 0..was.size {
+    every b in 0..was.size {
+      (now[a] == now[b]) == (was[a] == was[b] or (group[a] and group[b]))
+        and (was[a] != was[b] or group[a] == group[b])
+    }
+  }
+}
+
+proof fn pieces_after_return(network: Network, was: Survivors, now: Survivors, other: Junction) {
+  spec (earlier, later) = (was.pieces.piece_of, now.pieces.piece_of)
+  spec group = other.group(earlier)
+
+  require has_returned(network, was, now, other)
+
+  claim is_one_piece(earlier, later, group)
+  claim every x in 0..group.size { group[x] or later[x] == earlier[x] }
+
+  return_connects(network, was.is_up, earlier, other.node, group)
+  pieces_decide(network.links, was.is_up, earlier)
+  pieces_decide(network.links, now.is_up, later)
+}
+
+proof fn borders_after_other_returns(
+  network: Network,
+  was_up: [Bool],
+  was: [Int],
+  now: [Int],
+  v: Int,
+  u: Int,
+  group: [Bool],
+) {
+  spec (links, is_up) = (network.links, was_up.with_item_at(u, true))
+
+  require is_bordered(network, was_up, was, u, group), is_one_piece(was, now, group)
+  require was_up.get(v) == false, v != u
+
+  claim every x in 0..was.size {
+    borders(links, is_up, now, v, x)
+      == (borders(links, was_up, was, v, x) or (group[x] and would_meet(links, was_up, was, v, u)))
+  }
+
+  prove group[u] and not group[v]
+}
+
+proof fn demand_after_joining(
+  network: Network,
+  was: [Int],
+  now: [Int],
+  joined: [Bool],
+  group: [Bool],
+  is_within: Bool,
+) {
+  require was.size == network.node_count, group.size == was.size, is_one_piece(was, now, joined)
+  require every x, is_joined in joined {
+    if is_joined { group[x] == is_within }
+  }
+
+  claim demand_apart(network, now, group)
+    == demand_apart(network, was, group)
+      - if is_within { demand_apart(network, was, joined) } else { 0 }
+}
+
+proof fn junction_after_return(
+  network: Network,
+  was: Survivors,
+  now: Survivors,
+  mine: Junction,
+  other: Junction,
+) {
+  spec (earlier, later) = (was.pieces.piece_of, now.pieces.piece_of)
+  spec (joined, group) = (other.group(earlier), mine.group_with(earlier, other))
+  spec meets = mine.touched.has(other.node)
+
+  require has_returned(network, was, now, other), mine.awaits(network, was, other)
+
+  claim is_bordered(network, now.is_up, later, mine.node, group)
+  claim demand_apart(network, later, group)
+    == demand_apart(network, earlier, group)
+      - if meets { demand_apart(network, earlier, joined) } else { 0 }
+  claim every x, piece in earlier {
+    later[x] == if other.touched.has(piece) { later[other.node] } else { piece }
+  }
+
+  claim other.touched.has(later[other.node]) and other.touched.has(other.node)
+  claim meets or every piece in other.touched { not mine.touched.has(piece) }
+  claim 0 <= demand_apart(network, later, group) <= Int.max_value()
+
+  down_is_alone(network, was, other.node)
+  pieces_after_return(network, was, now, other)
+  borders_after_other_returns(network, was.is_up, earlier, later, mine.node, other.node, joined)
+  prove every x, is_joined in joined {
+    if is_joined { group[x] == meets }
+  }
+
+  demand_after_joining(network, earlier, later, joined, group, meets)
+  demand_across_fits(network, later, group)
+}
