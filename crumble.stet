@@ -18,7 +18,7 @@ import ./src/direct_count { flags, is_at_most, is_direct_count, total_from, tota
 import ./src/failures { are_nodes, check_order, is_order, mark, spared, step_back }
 import ./src/gains { add_gains }
 import ./src/network as networks { degree }
-import ./src/offers as offering { are_offers, best_offer, check_offers, outranks }
+import ./src/offers as offering { are_offers, best_offer, check_offers, is_best_offer, outranks }
 import ./src/problem
 import ./src/proofs/routes { counts_stay_up, total_from_fits }
 import ./src/survivors as surviving { Survivors, counts_are_direct, value_is_direct, value_of }

@@ -23,6 +23,9 @@ type Request {
   protected: [Int],
 }
 
+// The offers that are left and fit the money, and the gains by node.
+type Choices { offers: List<Offer>, gains: List<i128> }
+
 // Makes a plan each way, and returns the one that gains more, or else the cheaper, or else the one
 // by value. Both are greedy, so some other set of offers within the budget may do better.
 //
@@ -77,12 +80,15 @@ pub fn plan(
   is_protected = mark(network.node_count, protected)
 
   request = Request { network, orders, measure, offers, budget, protected }
+
+  // Both ways make their first pick from the same choices.
+  first = request.choices(is_protected, budget)
   if prefer is some(way) {
-    return request.preferred_plan(way, is_protected, total_before)
+    return request.preferred_plan(way, is_protected, total_before, first)
   }
 
-  by_value = request.plan_by(:by_value, is_protected, total_before)
-  by_gain = request.plan_by(:by_gain, is_protected, total_before)
+  by_value = request.plan_by(:by_value, is_protected, total_before, first)
+  by_gain = request.plan_by(:by_gain, is_protected, total_before, first)
   proof by_gain_beats_each_offer(request, by_gain)
   prove every other: Plan {
     if request.is_greedy(other) { other == by_value or other == by_gain }
@@ -99,16 +105,23 @@ pub fn plan(
 
 // A bargain can leave no money for an offer that alone gains more than the whole plan by value. The
 // plan by gain never falls short like that, since it starts with the best single offer.
-fn Request.preferred_plan(self, way: Way, is_protected: [Bool], total_before: i128) -> Plan {
+fn Request.preferred_plan(
+  self,
+  way: Way,
+  is_protected: [Bool],
+  total_before: i128,
+  first: Choices,
+) -> Plan {
   proved require @is_valid(), points_in(@orders) <= Int.max_value()
   proved require is_protected == @with_picks([]), total_before == @total_with([])
+  proved require @are_choices(is_protected, @budget, first)
   claim @is_greedy(result) and @are_new_offers(result.picks) and result.spent <= @budget
   claim result.total_after == total_before + result.picks.sum(pick => pick.gain)
   claim @beats_each_offer(result) and @follows_preference(way, result)
   claim if way is :by_gain or result.picks.is_empty() { result.way == way }
 
   if way is :by_value {
-    by_value = @plan_by(:by_value, is_protected, total_before)
+    by_value = @plan_by(:by_value, is_protected, total_before, first)
     prove every other: Plan {
       if other.way is :by_value and @is_greedy(other) { other == by_value }
     } by {
@@ -117,24 +130,31 @@ fn Request.preferred_plan(self, way: Way, is_protected: [Bool], total_before: i1
 
     proof total_over_fits(@network, @orders, @measure, is_protected, @orders.size)
     proof total_over_fits(@network, @orders, @measure, @with_picks(by_value.picks), @orders.size)
-    best_single = @next_pick(:by_gain, is_protected, @budget) else return by_value
+    best_single = first.best(:by_gain) else return by_value
     if by_value.total_after - total_before >= best_single.gain { return by_value }
   }
 
-  by_gain = @plan_by(:by_gain, is_protected, total_before)
+  by_gain = @plan_by(:by_gain, is_protected, total_before, first)
   proof by_gain_beats_each_offer(self, by_gain)
   by_gain
 }
 
-fn Request.plan_by(self, way: Way, was_protected: [Bool], total_before: i128) -> Plan {
+fn Request.plan_by(
+  self,
+  way: Way,
+  was_protected: [Bool],
+  total_before: i128,
+  first: Choices,
+) -> Plan {
   proved require @is_valid(), points_in(@orders) <= Int.max_value()
   proved require was_protected == @with_picks([]), total_before == @total_with([])
+  proved require @are_choices(was_protected, @budget, first)
   claim result.way == way and @is_greedy(result) and @are_new_offers(result.picks)
   claim 0 <= result.spent <= @budget
   claim result.total_after == total_before + result.picks.sum(pick => pick.gain)
 
   var is_protected = copy was_protected, picks = List<PlanPick>()
-  var spent = 0, total_after = total_before
+  var spent = 0, total_after = total_before, next = first.best(way)
   loop {
     decreases @budget - spent
     invariant is_protected == @with_picks(picks)
@@ -143,35 +163,40 @@ fn Request.plan_by(self, way: Way, was_protected: [Bool], total_before: i128) ->
 
     // Each pick so far was the best of the offers that were left.
     invariant @are_each_next(way, picks) and @are_new_offers(picks)
+    invariant @is_next_or_end(way, is_protected, @budget - spent, next)
 
-    pick = @next_pick(way, is_protected, @budget - spent) else break
+    pick = next else break
     proof one_more_plan_pick(self, way, picks, pick)
     is_protected[pick.node] = true
     picks.push(pick)
     spent += pick.cost
     total_after += pick.gain
+    next = @choices(is_protected, @budget - spent).best(way)
   }
 
   Plan { way, picks, spent, total_before, total_after }
 }
 
-fn Request.next_pick(self, way: Way, is_protected: [Bool], money: Int) -> PlanPick? {
+fn Request.choices(self, is_protected: [Bool], money: Int) -> Choices {
   proved require @is_valid(), points_in(@orders) <= Int.max_value()
   proved require is_protected.size == @network.node_count
-  claim if result is some(pick) {
-    @is_next(way, is_protected, money, pick)
-  } else {
-    @is_finished(is_protected, money)
-  }
+  claim @are_choices(is_protected, money, result)
 
-  open = @offers.filter(offer => offer.cost <= money and not is_protected[offer.node])
+  offers = @offers.filter(offer => offer.cost <= money and not is_protected[offer.node])
   prove every offer in @offers {
-    if @can_pick(is_protected, money, offer) { open.has(offer) }
+    if @can_pick(is_protected, money, offer) { offers.has(offer) }
   }
 
-  if open.is_empty() { return none }
-  gains = gains_of(@network, @orders, @measure, is_protected, open.map(offer => offer.node))
-  best_offer(way, open, gains)
+  if offers.is_empty() { return Choices { offers, gains: [] } }
+  gains = gains_of(@network, @orders, @measure, is_protected, offers.map(offer => offer.node))
+  Choices { offers, gains }
+}
+
+fn Choices.best(self, way: Way) -> PlanPick? {
+  proved require are_offers(@gains.size, @offers)
+  claim is_best_offer(way, @offers, @gains, result)
+
+  best_offer(way, @offers, @gains)
 }
 
 spec fn Request.is_valid(self) -> Bool {
@@ -218,6 +243,34 @@ spec fn Request.is_next(self, way: Way, is_protected: [Bool], money: Int, pick: 
 
 spec fn Request.is_finished(self, is_protected: [Bool], money: Int) -> Bool {
   every offer in @offers { not @can_pick(is_protected, money, offer) }
+}
+
+spec fn Request.is_next_or_end(
+  self,
+  way: Way,
+  is_protected: [Bool],
+  money: Int,
+  next: PlanPick?,
+) -> Bool {
+  if next is some(pick) {
+    @is_next(way, is_protected, money, pick)
+  } else {
+    @is_finished(is_protected, money)
+  }
+}
+
+// Whether the choices are offers that fit, with their true gains, and include all that can be
+// picked.
+spec fn Request.are_choices(self, is_protected: [Bool], money: Int, choices: Choices) -> Bool {
+  are_offers(choices.gains.size, choices.offers)
+    and (every offer in choices.offers {
+      @offers.has(offer)
+        and offer.cost <= money
+        and choices.gains.get(offer.node) == @gain(is_protected, offer.node)
+    })
+    and every offer in @offers {
+      if @can_pick(is_protected, money, offer) { choices.offers.has(offer) }
+    }
 }
 
 spec fn Request.are_each_next(self, way: Way, picks: [PlanPick]) -> Bool {
