@@ -3,7 +3,18 @@
 import crumble { Demand, Link, Network, Offer }
 import random
 
-pub type Shape = row | grid | tree | star | two_hubs | towns | scale_free | scattered | dense
+pub type Shape =
+  | row
+  | grid
+  | tree
+  | star
+  | two_hubs
+  | towns
+  | scale_free
+  | scattered
+  | dense
+  | spokes
+
 pub type Traffic = from_first | to_twins | to_self | scattered
 pub type Attack = random | hubs_first | upward | downward
 
@@ -50,6 +61,10 @@ pub fn draw_links(shape: Shape, node_count: Size, edit rng: random.Rng) -> List<
     :scale_free => for from in 1..node_count {
       links.push(Link { from, to: rng.choice(links)?.to else 0 })
       links.push(Link { from, to: rng.choice(links)?.from else 0 })
+    }
+    // A few nodes have eight leaves each, and the rest have no links, so a total is very quick.
+    :spokes => for leaf in 0..40 {
+      links.push(Link { from: leaf / 8, to: node_count - 1 - leaf })
     }
     :scattered | :dense => for _ in 0..node_count * if shape is :dense { 30 } else { 2 } {
       links.push(Link { from: rng.below(node_count), to: rng.below(node_count) })
