@@ -12,6 +12,9 @@ import ./proofs/routes { are_exact, pieces_decide }
 import ./prospects { group_gains_piece, group_size, is_apart, with_piece }
 import ./survivors { Measure, Survivors, counts_are_direct, demand_between, demand_into }
 
+// Listing a piece takes about as long as visiting this many links.
+const effort_per_piece = 4.0
+
 pub type Junction {
   pub readonly node: Int,
   // The pieces that the node's return would join. Its own is one of them.
@@ -238,6 +241,7 @@ fn Tally.add(
   proof demand_gains_piece(network, pieces, was, now, piece, is_counted)
   proof demand_across_fits(network, piece_of, now)
   @size += pieces.size_of(piece)
+  @effort += effort_per_piece
   if not survivors.counts_demand { return }
   @demand_across += demand_between(network, pieces, piece, is_counted)
   for member in pieces.members[piece] { @effort += F64(1 + network.demands_at[member].size) }

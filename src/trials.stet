@@ -17,7 +17,7 @@ import ./proofs/routes { gain_at_point, total_from_fits }
 import ./survivors { Measure, Survivors }
 
 // Keeping a junction costs about this much in each step too, so only effort beyond it is counted.
-const effort_per_step = 8.0
+const effort_per_step = 12.0
 
 // Adds to each of these nodes' totals what protecting it as well would add over the order's steps.
 pub fn add_trial_gains(
