@@ -257,9 +257,6 @@ fn largest_touched(network: Network, survivors: Survivors, node: Int) -> Int {
   pieces = survivors.pieces
   var largest = pieces.piece_of[node]
   for neighbor in network.neighbors[node] {
-    invariant piece_of.get(largest) == largest
-      and borders(network.links, survivors.is_up, piece_of, node, largest)
-
     piece = pieces.piece_of[neighbor]
     if pieces.size_of(piece) > pieces.size_of(largest) and survivors.is_up[neighbor] {
       largest = piece

@@ -66,6 +66,8 @@ fn order_total(network: Network, order: [Int], measure: Measure, is_protected: [
     invariant survivors.is_exact(network)
       and survivors.counts_demand == counts_demand
       and survivors.is_up == up_after(order[..step], is_protected)
+
+    // The sum has the points from here to the end of the order.
     invariant sum == total_from(network, order, measure, is_protected, step)
 
     proof step_back(order, is_protected, step)

@@ -58,7 +58,6 @@ pub fn Survivors.of(network: Network, nodes: [Int], counts_demand: Bool) -> Surv
   for at, node in nodes {
     invariant survivors.is_exact(network)
       and marks(survivors.is_up, network.node_count, nodes[..at])
-    invariant survivors.counts_demand == counts_demand
 
     survivors.restore(network, node)
   }
@@ -106,8 +105,6 @@ pub fn Survivors.restore(edit self, network: Network, node: Int) {
 
   for at, neighbor in network.neighbors[node] {
     invariant @counts_pieces(network) and @is_up == was_up.with_item_at(node, true)
-    invariant @counts_demand == old @counts_demand
-    invariant keeps_numbers(old @pieces.piece_of, @pieces.piece_of)
     invariant hold_links(network.links, was_up, @pieces.piece_of)
     invariant every other in network.neighbors[node][..at] {
       if @is_up.get(other) == true { @pieces.piece_of.get(other) == @pieces.piece_of.get(node) }

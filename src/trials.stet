@@ -11,7 +11,7 @@
 
 import ./direct_count { gain_from, gain_now, up_after }
 import ./failures { are_nodes, is_order, order_is_short, spared, step_back }
-import ./junction { Junction, has_returned }
+import ./junction { Junction }
 import ./network { Network }
 import ./proofs/routes { gain_at_point, total_from_fits }
 import ./survivors { Measure, Survivors }
@@ -48,7 +48,9 @@ pub fn add_trial_gains(
     invariant survivors.is_exact(network)
       and survivors.counts_demand == (measure is :served)
       and survivors.is_up == up_after(order[..step], is_protected)
-    invariant efforts.size == n and are_exact(network, survivors, kept)
+
+    // A junction that's kept has the counts that one made afresh would.
+    invariant are_exact(network, survivors, kept)
     invariant every v in 0..n { down.has(v) == (nodes.has(v) and not survivors.is_up[v]) }
     invariant every v in 0..n {
       totals[v]
@@ -165,12 +167,8 @@ fn restore(network: Network, node: Int, edit survivors: Survivors, edit kept: Ma
   returning = Junction(network, survivors, node)
   spec was = survivors
   for _, edit junction in kept { junction.before_return(network, survivors, returning) }
-  prove every v, junction in kept {
-    junction.node == v and junction.awaits(network, was, returning)
-  }
 
   survivors.restore(network, node)
-  prove has_returned(network, was, survivors, returning)
   for _, edit junction in kept {
     junction.after_return(proof_only(network), proof_only(was), survivors, returning)
   }

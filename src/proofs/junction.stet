@@ -217,9 +217,6 @@ proof fn down_is_alone(network: Network, survivors: Survivors, u: Int) {
   claim every v in 0..piece_of.size {
     borders(network.links, survivors.is_up, piece_of, v, u) == (v == u)
   }
-
-  prove piece_of[piece_of[u]] == piece_of[u]
-  prove piece_of[u] == u
 }
 
 proof fn junctions_meet(network: Network, survivors: Survivors, mine: Junction, other: Junction) {
@@ -286,8 +283,6 @@ proof fn borders_after_other_returns(
     borders(links, is_up, now, v, x)
       == (borders(links, was_up, was, v, x) or (group[x] and would_meet(links, was_up, was, v, u)))
   }
-
-  prove group[u] and not group[v]
 }
 
 proof fn demand_after_joining(
