@@ -95,28 +95,60 @@ A curve comes from one backward replay, in which pieces merge as nodes return. E
 | 100,000 | 40 ms | 0.2 s |
 | 1,000,000 | 1 s | 3 s |
 
-A plan replays each order once for each pick of each of its two ways. With a preference it makes just that way's plan, though `:by_value` takes one more replay to find the best single offer, and then makes the plan by gain too if it has to give way. On a grid of 50 by 50 with 2,500 demands, every node on offer and 100 random orders cut to 250 failures, a plan of ten picks takes 0.3 s for pairs, 2 s for the largest piece and 4 s for demand, or a little over half of that with a preference that's followed.
+Demands only take time in a curve, and in a total or a plan for demand. So one network can serve for all three measures. With a demand between every pair on a grid of 50 by 50, and 1,000 random orders cut to 250 failures, ten picks take 2 s and a plan for pairs takes 3 s, just as they do with no demands.
 
-Three kinds of input take quadratic time, or more.
+A plan replays each order once for each pick of each of its two ways, which share the replay for their first. With a preference it makes just that way's plan, unless `:by_value` has to give way. On a grid of 50 by 50 with 2,500 demands, every node on offer and 100 random orders cut to 250 failures, a plan of ten picks takes 0.3 s for pairs, 4 s for the largest piece and 5 s for demand, or about half of that with a preference that's followed.
 
-**A plan for the largest piece or demand, with long orders and many offers.** At each step, it visits the links of each offered node that's down. For demand, it also visits the members and demands of each piece that the node touches, except the largest, so the worst case is cubic. To avoid it, cut the orders to the failures that you expect, or offer fewer nodes. These times are for a plan of one pick, over one random order in which every node of a grid fails.
+On a network of any shape, a plan for the largest piece or demand takes at most a few times as long as calling `total` for each offer at each pick of each way, and usually less. So with few offers, it's quick wherever a total is. These times are for one order.
 
-| Nodes | Offers | Largest piece | Demand |
-|-:|-:|-:|-:|
-| 2,500 | 2,500 | 0.2 s | 0.4 s |
-| 10,000 | 10,000 | 3 s | 9 s |
-| 40,000 | 40,000 | 72 s | 4 min |
-| 1,000,000 | 11 | 3 s | 3 s |
+| Network | Order | Offers | Picks | Largest piece | Demand |
+|-|-|-:|-:|-:|-:|
+| A hub with 100,000 customers | `hubs_first` | 1 | 1 | 20 ms | 20 ms |
+| The same | `hubs_first` | 100 | 2 | 1 s | 1.5 s |
+| A tree of 300,000 nodes, fed from its root | Random | 11 | 1 | | 0.5 s |
+| A grid of 1,000 by 1,000 | Random | 11 | 1 | 1.5 s | 2.5 s |
+
+### Slow cases
+Five kinds of input can take minutes. A quicker machine may take half of these times.
+
+**A plan for the largest piece or demand, with long orders and many offers.** Each offered node takes some time at each step that it's down. To avoid that, cut the orders to the failures that you expect, or offer fewer nodes. These times are for a plan of one pick, over one random order in which every node of a grid fails, with one demand for each node and every node on offer.
+
+| Nodes | Largest piece | Demand |
+|-:|-:|-:|
+| 2,500 | 0.2 s | 0.3 s |
+| 10,000 | 3 s | 6 s |
+| 40,000 | 1 min | 3 min |
+
+**A plan for demand, with a demand between every pair and every node on offer.** Each offer can cost a pass over all the demands, for each order and each pick. Offer fewer nodes. These times are for ten picks.
+
+| Grid | Orders | Time |
+|-|-|-:|
+| 17 by 17 | 100 whole random ones | 2 min |
+| 50 by 50 | 100 random ones, cut to 250 failures | 11 min |
+
+**Asking for all the picks that help.** Each pick replays every order, and nearly every node that fails will help. On a grid of 100 by 100 with 10 whole random orders, `protect` with a count of `Int.max_value()` makes 10,000 picks in 3.5 min. Ask for just as many as you could reinforce.
 
 **Many failed nodes that each touch the same two or more pieces.** Each of those nodes is visited again at every later failure in any of the pieces but the largest. That slows only `protect` and a plan for pairs, and a pick can bring it about, so one pick may take far longer than the last.
 
 | Network | Order | Time |
 |-|-|-:|
-| Two hubs and 100,000 other nodes, a third linked to each hub and a third to both | `hubs_first` | 30 ms for two picks, and 38 s for three |
-| A grid of 1,000 by 1,000 | The middle row, and then from the edges inward | 17 s for a pick |
-| A grid of 3 by 20,000 | The middle row, and then one side | 6 s for a pick |
+| Two hubs and 100,000 other nodes, a third linked to each hub and a third to both | `hubs_first` | 0.1 s for two picks, and 76 s for three |
+| A grid of 1,000 by 1,000 | The middle row, and then from the edges inward | 29 s for a pick |
+| A grid of 3 by 20,000 | The middle row, and then one side | 12 s for a pick |
 
-**Many short orders.** Each order costs a pass over the whole network, however few nodes it has. Trying each of 10,000 nodes as an order of its own takes 2 s for the curves, and 3 s for a pick.
+**Many short orders.** Each order costs a pass over the whole network, however few nodes it has. Trying each of 10,000 nodes as an order of its own takes 6 s for the curves, and 5 s for a pick.
+
+## Memory
+The limits on counts allow far more than most machines can hold, and running out of memory ends your program. So check a count that comes from outside before you pass it in. These figures are rough peaks, and include your own lists of links and demands.
+
+| Each | Takes about |
+|-|-|
+| Node | 50 bytes in a `Network`. That rises to 150 during a curve or a total, and to 400 during `protect` or `plan`. |
+| Link | 60 bytes |
+| Demand | 150 bytes |
+| Step of an order | 8 bytes, and 24 more for each curve that you keep |
+
+So allow 0.7 GB for a plan on a million nodes with two million links, a million demands and one whole order. A table of trips between 2,500 nodes has 3 million demands, so allow 0.5 GB. An order from `random_orders` has a step for every node, so 1,000 of them for a million nodes take 8 GB.
 
 ## What's proved
 "Connected" means that there's a route along links through nodes that are up. src/direct_count.stet has the definitions.
@@ -157,7 +189,7 @@ Input:
 ### Where the proofs stop
 - `Curve.value` and `Network.neighbor_count` panic if you ask for a step or a node that doesn't exist.
 - `summarize`, `total`, `total_pairs`, `protect` and `plan` panic if their curves would have 2^63 points or more in all, which no machine has room for. That's the one call of `panic` that `stet add` reports, and it's proved that no smaller input reaches it.
-- Valid input can still be too large for memory, as a network of 2^32 nodes usually is. That ends your program, and gives no `Problem`.
+- Valid input can still be too large for memory, as a network of 2^32 nodes usually is. That ends your program, and gives no `Problem`. See [Memory](#memory).
 - Nothing is proved about how long a call takes.
 - The proofs rely on what Stet's own libraries claim, as for sorting and shuffling.
 
@@ -165,6 +197,8 @@ Input:
 - That a mean and the share kept stay in range with totals of 2^63 or more, and that the share is exactly 1 if nothing is lost.
 - That random orders are equally likely, and that a seed repeats them.
 - Which `Problem` is given, that neither the order of the offers nor a preference changes it, and its message.
-- That large networks are practical: test/large.stet runs two with a million nodes, but makes no plan for them, and test/plan_speed.stet gives each plan on the grid of 50 by 50 a limit of 30 s. Neither runs the quadratic cases. The times above were measured by hand.
+- That large networks are practical: test/large.stet runs two with a million nodes, but makes no plan for them, and test/plan_speed.stet gives each plan on the grid of 50 by 50 a limit of 30 s. No test runs the slow cases. The times and sizes above were measured by hand.
+- That demands don't slow the other two measures. test/demand_speed.stet allows twice the time with them as without, on drawn networks of ten shapes, and 10 s for each call with a full table of trips.
+- That a plan for the largest piece or demand keeps pace with totals. test/offer_speed.stet allows five times as long on drawn networks of those shapes, and 10 s for each plan on a large tree, hub, grid and pair of towns.
 
 The tests also compare curves, totals, picks, plans, ranked orders and summaries with a slow, plain model, which checks the definitions that the proofs are written in.
