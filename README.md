@@ -95,7 +95,7 @@ A curve comes from one backward replay, in which pieces merge as nodes return. E
 | 100,000 | 40 ms | 0.2 s |
 | 1,000,000 | 1 s | 3 s |
 
-Demands only take time in a curve, and in a total or a plan for demand. So one network can serve for all three measures. With a demand between every pair on a grid of 50 by 50, and 1,000 random orders cut to 250 failures, ten picks take 2 s and a plan for pairs takes 3 s, just as they do with no demands.
+Once a network is built, its demands only take time in a curve, and in a total or a plan for demand. So one network can serve for all three measures. With a demand between every pair on a grid of 50 by 50, and 1,000 random orders cut to 250 failures, ten picks take 2 s and a plan for pairs takes 3 s, just as they do with no demands.
 
 A plan replays each order once for each pick of each of its two ways, which share the replay for their first. With a preference it makes just that way's plan, unless `:by_value` has to give way. On a grid of 50 by 50 with 2,500 demands, every node on offer and 100 random orders cut to 250 failures, a plan of ten picks takes 0.3 s for pairs, 4 s for the largest piece and 5 s for demand, or about half of that with a preference that's followed.
 
