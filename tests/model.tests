@@ -133,9 +133,25 @@ pub fn random_nodes(edit rng: random.Rng, node_count: Size) -> List<Int> {
 
 pub fn links_of(ends: [(Int, Int)]) -> List<Link> { ends.map(((from, to)) => Link { from, to }) }
 
+// Each is its two ends and its amount.
+pub fn demands_of(trips: [(Int, Int, Int)]) -> List<Demand> {
+  trips.map(((from, to, amount)) => Demand { from, to, amount })
+}
+
 // Links each node to the next.
 pub fn chain(node_count: Size) -> Network {
   Network(node_count, List.filled_by(node_count - 1, from => Link { from, to: from + 1 }))
+}
+
+// Links each node to the next, and the last to the first.
+pub fn ring(node_count: Size) -> Network {
+  Network(node_count, chain(node_count).links + [Link { from: node_count - 1, to: 0 }])
+}
+
+// It's in two pieces before anything fails. One demand is repeated, and one can never be served.
+pub fn split_network() -> Network {
+  demands = demands_of([(0, 2, 5), (2, 0, 7), (0, 2, 5), (2, 3, 100), (3, 4, 1)])
+  Network(5, links_of([(0, 1), (1, 2), (3, 4)]), demands)
 }
 
 // Adds up a measure at every point of every order.

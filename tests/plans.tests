@@ -1,8 +1,8 @@
 import crumble {
-  Demand, Measure, Network, Offer, Plan, PlanPick, Problem, Way, plan, protect, total,
+  Demand, Link, Measure, Network, Offer, Plan, PlanPick, Problem, Way, plan, protect, total,
 }
 import random
-import ./model { chain, direct_plan, direct_total, random_network, random_nodes }
+import ./model { chain, direct_plan, direct_total, random_network, random_nodes, ring }
 
 fn offers_of(costs: [(Int, Int)]) -> List<Offer> {
   costs.map(((node, cost)) => Offer { node, cost })
@@ -130,6 +130,55 @@ test "bad input is refused, even with no money" {
   expect plan(network, [[1, 1]], measure, row_offers, 0) fails :repeated_node(1)
   expect plan(network, row_orders, measure, row_offers, 0, [7]) fails :unknown_node(7)
   expect plan(network, row_orders, measure, row_offers, -1) fails :bad_budget(-1)
+}
+
+fn refusal(budget: Int, cost: Int, order: List<Int>) -> Text {
+  _ = plan(chain(3), [order], :pairs, offers_of([(2, cost)]), budget, [9]) catch problem {
+    return "{problem}"
+  }
+
+  "accepted"
+}
+
+// Of several faults, the budget's is named first, then an offer's, and then an order's.
+test refusal {
+  -1, 0, [1, 1] => "a budget of -1 is negative"
+  1, 0, [1, 1]  => "the cost of node 2 has to be 1 or more, and not 0"
+  1, 1, [1, 1]  => "node 1 is in an order twice"
+  1, 1, [1]     => "the network has no node 9"
+}
+
+test "a plan for demand is empty if there's none, though another measure would gain" {
+  orders: List<List<Int>> = [[0, 3, 1], [4, 2]]
+  prefer = each(none, some(Way.by_gain))
+  way = prefer else :by_value
+  expect plan(ring(6), orders, :largest, row_offers[..6], 1, prefer: prefer)
+    == plan_of(way, [(0, 1, 5)], 1, (29, 34))
+  expect plan(ring(6), orders, :served, row_offers[..6], 1, prefer: prefer)
+    == plan_of(way, [], 0, (0, 0))
+}
+
+// Hubs 0 and 1 are linked, and have the even and the odd nodes. Each fails partway through.
+fn plan_for_two_hubs(measure: Measure, protected: [Int]) -> Plan {
+  links = [Link { from: 0, to: 1 }] + List.filled_by(40, at => Link { from: at + 2, to: at % 2 })
+  demands = List.filled_by(39, at => Demand { from: at + 2, to: at + 3, amount: 1 })
+  network = Network(42, links, demands + [Demand { from: 0, to: 0, amount: 3 }])
+  nodes = List.filled_by(42, node => node)
+  order = copy nodes[2..12] + [0] + nodes[12..22] + [1] + nodes[22..]
+  plan(network, [order], measure, offers_of([(0, 2), (1, 1), (41, 1)]), 3, protected)
+}
+
+test "two linked hubs that fail partway are both picked" {
+  expect plan_for_two_hubs(:largest, [])
+    == plan_of(:by_value, [(0, 2, 247), (1, 1, 131)], 3, (578, 956))
+  expect plan_for_two_hubs(:served, [])
+    == plan_of(:by_value, [(0, 2, 360), (1, 1, 190)], 3, (407, 957))
+}
+
+test "with one of two hubs protected already, the other is picked" {
+  expect plan_for_two_hubs(:largest, [0])
+    == plan_of(:by_value, [(1, 1, 131), (41, 1, 1)], 2, (825, 957))
+  expect plan_for_two_hubs(:served, [0]) == plan_of(:by_value, [(1, 1, 190)], 1, (767, 957))
 }
 
 test "by value is returned if it's preferred, though by gain gains more" {

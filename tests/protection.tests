@@ -1,6 +1,6 @@
 import crumble { Demand, Measure, Network, Pick, protect, total_pairs }
 import random
-import ./model { chain, direct_total, links_of, random_network, random_nodes }
+import ./model { chain, direct_total, links_of, random_network, random_nodes, ring, split_network }
 
 test "the node that joins two clusters is protected first" {
   network = Network(7, links_of([(0, 1), (1, 2), (2, 0), (2, 3), (3, 4), (4, 5), (5, 6), (6, 4)]))
@@ -26,6 +26,18 @@ test "nothing is picked that would gain nothing" {
   expect protect(chain(3), [], 5) == []
   expect protect(Network(3, []), [[0, 1, 2]], 5) == []
   expect protect(Network(0, []), [[]], 5) == []
+}
+
+test "if nothing fails, a total has one point and nothing is picked" {
+  expect crumble.total(split_network(), [[]], :served) == 18
+  expect protect(split_network(), [[]], 3) == []
+}
+
+test "the picks allow for a node that's protected already" {
+  orders: List<List<Int>> = [[0, 3, 1], [4, 2]]
+  expect total_pairs(ring(6), orders, [3]) == 69
+  expect protect(ring(6), orders, 2, [3])
+    == [Pick { node: 0, gain: 14 }, Pick { node: 4, gain: 12 }]
 }
 
 test "the largest count asks for every pick that gains anything" {

@@ -1,6 +1,6 @@
-import crumble { Demand, Measure, Network, Point, replay }
+import crumble { Demand, Measure, Network, Point, replay, total }
 import random
-import ./model { chain, direct_count, links_of, random_network, random_nodes }
+import ./model { chain, direct_count, links_of, random_network, random_nodes, split_network }
 
 test "a chain breaks in the middle, and then wears away" {
   demands = [Demand { from: 0, to: 4, amount: 100 }, Demand { from: 4, to: 3, amount: 7 }]
@@ -13,6 +13,13 @@ test "a chain breaks in the middle, and then wears away" {
     Point { largest: 1, pairs: 0, served: 0 },
     Point { largest: 0, pairs: 0, served: 0 },
   ]
+}
+
+test "a network may be split from the start, and repeated demands add up" {
+  expect replay(split_network(), [1, 4]).points.map(it => (it.largest, it.pairs, it.served))
+    == [(3, 4, 18), (2, 1, 1), (1, 0, 0)]
+  (measure, sum) = each((Measure.largest, 6), (Measure.pairs, 5), (Measure.served, 19))
+  expect total(split_network(), [[1, 4]], measure) == sum
 }
 
 test "an order may leave nodes out" {

@@ -2,7 +2,9 @@ import crumble {
   Curve, Demand, Drop, Measure, Network, Spread, random_orders, replay, sharpest_drop, summarize,
 }
 import random
-import ./model { chain, direct_drop, direct_summary, direct_values, random_network, random_nodes }
+import ./model {
+  chain, direct_drop, direct_summary, direct_values, random_network, random_nodes, split_network,
+}
 
 test "a summary of two ways for a chain to fail" {
   // Their pairs are 10 6 3 1 0 0, and 10 6 1 0 0 0.
@@ -49,6 +51,12 @@ test "exactly half counts as half gone, and more doesn't" {
 test "a measure that starts at 0 has nothing to lose" {
   summary = summarize([replay(chain(3), [0, 1, 2])], :served)
   expect summary.share_kept is none and summary.half_life is none and summary.sharpest_drop is none
+}
+
+test "if nothing fails, all is kept" {
+  summary = summarize([replay(split_network(), [])], :served)
+  expect summary.spreads == [Spread { lowest: 18, mean: 18.0, highest: 18 }]
+  expect summary.share_kept == 1.0 and summary.half_life is none and summary.sharpest_drop is none
 }
 
 test "the largest demands can be summarized" {
