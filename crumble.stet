@@ -16,13 +16,13 @@ part src/proofs/plans
 import random
 import ./src/direct_count { flags, is_at_most, is_direct_count, total_from, total_over, up_after }
 import ./src/failures { are_nodes, check_order, is_order, mark, spared, step_back }
-import ./src/gains { add_gains }
+import ./src/largest_or_served_gains { add_largest_or_served_gains }
 import ./src/network as networks { degree }
 import ./src/offers as offering { are_offers, best_offer, check_offers, is_best_offer, outranks }
+import ./src/pair_gains { add_pair_gains }
 import ./src/problem
 import ./src/proofs/routes { counts_stay_up, total_from_fits }
 import ./src/survivors as surviving { Survivors, counts_are_direct, value_is_direct, value_of }
-import ./src/trials { add_trial_gains }
 
 pub type Network = networks.Network
 pub type Link = networks.Link

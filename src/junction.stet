@@ -5,10 +5,10 @@ part proofs/junction
 import ./direct_count {
   gain_now, is_connected, is_largest_piece, largest_piece, reach, served_demand,
 }
-import ./gains { borders, joined_to, return_joins_group }
 import ./network { Link, Network, is_linked }
+import ./pair_gains { borders, joined_to, return_joins_group }
 import ./pieces { Pieces, keeps_numbers, piece_size }
-import ./proofs/routes { are_exact, pieces_decide }
+import ./proofs/routes { are_true_pieces, pieces_decide }
 import ./prospects { group_gains_piece, group_size, is_apart, with_piece }
 import ./survivors { Measure, Survivors, counts_are_direct, demand_between, demand_into }
 

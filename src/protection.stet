@@ -149,9 +149,9 @@ fn gains_of(
     }
 
     match measure {
-      :pairs => add_gains(network, order, is_protected, edit gains)
+      :pairs => add_pair_gains(network, order, is_protected, edit gains)
       :largest | :served =>
-        add_trial_gains(network, order, measure, is_protected, nodes, edit gains)
+        add_largest_or_served_gains(network, order, measure, is_protected, nodes, edit gains)
     }
   }
 

@@ -49,7 +49,7 @@ spec fn is_bordered(
   was_up.size == network.node_count
     and group.size == was_up.size
     and was_up.get(v) == false
-    and are_exact(network.links, was_up, piece_of)
+    and are_true_pieces(network.links, was_up, piece_of)
     and every x in 0..group.size { group[x] == borders(network.links, was_up, piece_of, v, x) }
 }
 

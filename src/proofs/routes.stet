@@ -29,7 +29,8 @@ pub spec fn hold_links(links: [Link], is_up: [Bool], piece_of: [Int]) -> Bool {
   }
 }
 
-pub spec fn are_exact(links: [Link], is_up: [Bool], piece_of: [Int]) -> Bool {
+// Whether the pieces are just the network's connected pieces.
+pub spec fn are_true_pieces(links: [Link], is_up: [Bool], piece_of: [Int]) -> Bool {
   hold_together(links, is_up, piece_of) and hold_links(links, is_up, piece_of)
 }
 
@@ -155,9 +156,9 @@ proof fn connected_in_piece(links: [Link], is_up: [Bool], piece_of: [Int], a: In
   }
 }
 
-// Exact pieces answer every question about routes.
+// True pieces answer every question about routes.
 pub proof fn pieces_decide(links: [Link], is_up: [Bool], piece_of: [Int]) {
-  require are_exact(links, is_up, piece_of)
+  require are_true_pieces(links, is_up, piece_of)
   claim every a in 0..is_up.size {
     every b in 0..is_up.size {
       is_connected(links, is_up, a, b) == (is_up[a] and piece_of[a] == piece_of[b])
@@ -168,7 +169,7 @@ pub proof fn pieces_decide(links: [Link], is_up: [Bool], piece_of: [Int]) {
 }
 
 pub proof fn pieces_count_pairs(network: Network, is_up: [Bool], piece_of: [Int]) {
-  require is_up.size == network.node_count, are_exact(network.links, is_up, piece_of)
+  require is_up.size == network.node_count, are_true_pieces(network.links, is_up, piece_of)
   claim connected_pairs(network, is_up) == pairs_within(piece_of)
 
   pieces_decide(network.links, is_up, piece_of)

@@ -1,6 +1,6 @@
 // Why the pairs across the pieces that a node touches are just what its return would connect.
 
-part of gains
+part of pair_gains
 
 // Whether node v is in node x's piece, or is linked to one of the known nodes there.
 pub spec fn borders(links: [Link], known: [Bool], piece_of: [Int], v: Int, x: Int) -> Bool {
@@ -22,7 +22,7 @@ spec fn knows_borders(links: [Link], is_up: [Bool], known: [Bool], prospects: Pr
 
 spec fn is_current(network: Network, is_up: [Bool], prospects: Prospects) -> Bool {
   is_up.size == network.node_count
-    and are_exact(network.links, is_up, prospects.piece_of())
+    and are_true_pieces(network.links, is_up, prospects.piece_of())
     and knows_borders(network.links, is_up, is_up, prospects)
 }
 
@@ -118,10 +118,10 @@ pub proof fn return_joins_group(
 ) {
   spec (n, is_up) = (was_up.size, was_up.with_item_at(v, true))
 
-  require group.size == n, 0 <= v < n, are_exact(links, was_up, piece_of)
+  require group.size == n, 0 <= v < n, are_true_pieces(links, was_up, piece_of)
   require every x in 0..n { group[x] == borders(links, was_up, piece_of, v, x) }
 
-  claim are_exact(links, is_up, joined_to(piece_of, group, v))
+  claim are_true_pieces(links, is_up, joined_to(piece_of, group, v))
 
   return_holds_together(links, was_up, is_up, piece_of, v)
   prove every a in 0..n {
@@ -144,7 +144,7 @@ proof fn return_joins_borders(
 ) {
   spec (n, links) = (network.node_count, network.links)
 
-  require was_up.size == n, group.size == n, 0 <= v < n, are_exact(links, was_up, piece_of)
+  require was_up.size == n, group.size == n, 0 <= v < n, are_true_pieces(links, was_up, piece_of)
   require every x in 0..n { group[x] == borders(links, was_up, piece_of, v, x) }
 
   claim gain_now(network, was_up, :pairs, v) == pairs_apart(piece_of, group)

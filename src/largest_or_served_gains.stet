@@ -19,24 +19,24 @@ import ./survivors { Measure, Survivors }
 // Keeping a junction costs about this much in each step too, so only effort beyond it is counted.
 const effort_per_step = 12.0
 
-// Adds to each of these nodes' totals what protecting it as well would add over the order's steps.
-pub fn add_trial_gains(
+// Adds to each of these nodes' gains what protecting it as well would add over the order's steps.
+pub fn add_largest_or_served_gains(
   network: Network,
   order: [Int],
   measure: Measure,
   is_protected: [Bool],
   nodes: [Int],
-  edit totals: List<i128>,
+  edit gains: List<i128>,
 ) {
   spec n = network.node_count
 
   proved require measure is not :pairs
-  proved require is_order(n, order), are_nodes(n, nodes), is_protected.size == n, totals.size == n
-  proved require every total in totals { -(1 << 126) <= total <= 1 << 126 }
-  claim totals.size == n
+  proved require is_order(n, order), are_nodes(n, nodes), is_protected.size == n, gains.size == n
+  proved require every gain in gains { -(1 << 126) <= gain <= 1 << 126 }
+  claim gains.size == n
   claim every v in 0..n {
-    totals[v]
-      == (old totals)[v]
+    gains[v]
+      == (old gains)[v]
         + if nodes.has(v) { gain_from(network, order, measure, is_protected, v, 0) } else { 0 }
   }
 
@@ -50,11 +50,11 @@ pub fn add_trial_gains(
       and survivors.is_up == up_after(order[..step], is_protected)
 
     // A junction that's kept has the counts that one made afresh would.
-    invariant are_exact(network, survivors, kept)
+    invariant are_up_to_date(network, survivors, kept)
     invariant every v in 0..n { down.has(v) == (nodes.has(v) and not survivors.is_up[v]) }
     invariant every v in 0..n {
-      totals[v]
-        == (old totals)[v]
+      gains[v]
+        == (old gains)[v]
           + if nodes.has(v) {
             gain_from(network, order, measure, is_protected, v, step + 1)
           } else {
@@ -64,15 +64,15 @@ pub fn add_trial_gains(
 
     proof step_back(order, is_protected, step)
     prove every v in 0..n {
-      -(1 << 126) - (1 << 96) <= totals[v] <= (1 << 126) + (1 << 96)
+      -(1 << 126) - (1 << 96) <= gains[v] <= (1 << 126) + (1 << 96)
     } by {
       gain_from_fits(network, order, measure, is_protected, v, step + 2)
     }
 
-    try_returns(network, survivors, measure, down, edit efforts, edit kept, edit totals)
+    try_returns(network, survivors, measure, down, edit efforts, edit kept, edit gains)
     prove every v in 0..n {
-      totals[v]
-        == (old totals)[v]
+      gains[v]
+        == (old gains)[v]
           + if nodes.has(v) {
             gain_from(network, order, measure, is_protected, v, step + 1)
           } else {
@@ -103,43 +103,40 @@ fn try_returns(
   down: Set<Int>,
   edit efforts: List<F64>,
   edit kept: Map<Int, Junction>,
-  edit totals: List<i128>,
+  edit gains: List<i128>,
 ) {
   proved require measure is not :pairs,
     survivors.counts_demand == (measure is :served),
     survivors.is_exact(network),
-    totals.size == network.node_count
-  proved require efforts.size == network.node_count, are_exact(network, survivors, kept)
+    gains.size == network.node_count
+  proved require efforts.size == network.node_count, are_up_to_date(network, survivors, kept)
   proved require every node in down { survivors.is_up.get(node) == false }
-  proved require every total in totals {
-    -(1 << 126) - (1 << 96) <= total <= (1 << 126) + (1 << 96)
-  }
+  proved require every gain in gains { -(1 << 126) - (1 << 96) <= gain <= (1 << 126) + (1 << 96) }
 
-  claim efforts.size == network.node_count and are_exact(network, survivors, kept)
-  claim totals.size == network.node_count
-  claim every v in 0..totals.size {
-    totals[v]
-      == (old totals)[v]
+  claim efforts.size == network.node_count and are_up_to_date(network, survivors, kept)
+  claim gains.size == network.node_count
+  claim every v in 0..gains.size {
+    gains[v]
+      == (old gains)[v]
         + if down.has(v) { gain_now(network, survivors.is_up, measure, v) } else { 0 }
   }
 
   limit = effort_to_keep(network, measure)
   for node in down {
-    invariant efforts.size == network.node_count and are_exact(network, survivors, kept)
-    invariant every v in 0..totals.size {
+    invariant efforts.size == network.node_count and are_up_to_date(network, survivors, kept)
+    invariant every v in 0..gains.size {
       is_done = down.has(v) and not _rest.has(v)
-      totals[v]
-        == (old totals)[v]
-          + if is_done { gain_now(network, survivors.is_up, measure, v) } else { 0 }
+      gains[v]
+        == (old gains)[v] + if is_done { gain_now(network, survivors.is_up, measure, v) } else { 0 }
     }
 
     if kept.get(node) is some(junction) {
-      totals[node] += junction.gain(proof_only(network), survivors, measure)
+      gains[node] += junction.gain(proof_only(network), survivors, measure)
       continue
     }
 
     junction = Junction(network, survivors, node)
-    totals[node] += junction.gain(proof_only(network), survivors, measure)
+    gains[node] += junction.gain(proof_only(network), survivors, measure)
     if junction.effort() <= effort_per_step { continue }
     efforts[node] += junction.effort() - effort_per_step
     if efforts[node] > limit { kept[node] = junction }
@@ -156,10 +153,10 @@ fn effort_to_keep(network: Network, measure: Measure) -> F64 {
 // Brings back a node that's down, and brings the junctions that are kept up to date.
 fn restore(network: Network, node: Int, edit survivors: Survivors, edit kept: Map<Int, Junction>) {
   proved require survivors.is_exact(network), survivors.is_up.get(node) == false
-  proved require are_exact(network, survivors, kept)
+  proved require are_up_to_date(network, survivors, kept)
   claim survivors.is_exact(network) and survivors.counts_demand == old survivors.counts_demand
   claim survivors.is_up == (old survivors.is_up).with_item_at(node, true)
-  claim are_exact(network, survivors, kept)
+  claim are_up_to_date(network, survivors, kept)
 
   kept.swap_remove(node)
   if kept.is_empty() { return survivors.restore(network, node) }
@@ -174,7 +171,7 @@ fn restore(network: Network, node: Int, edit survivors: Survivors, edit kept: Ma
   }
 }
 
-spec fn are_exact(network: Network, survivors: Survivors, kept: Map<Int, Junction>) -> Bool {
+spec fn are_up_to_date(network: Network, survivors: Survivors, kept: Map<Int, Junction>) -> Bool {
   every node, junction in kept {
     junction.node == node and junction.is_exact(network, survivors)
   }

@@ -1,12 +1,12 @@
 import crumble { Network, replay }
 import random
 import ../src/failures { mark }
-import ../src/gains { add_gains }
+import ../src/pair_gains { add_pair_gains }
 import ./model { chain, direct_total, random_network, random_nodes }
 
 fn gains_of(network: Network, order: [Int], protected: [Int]) -> List<i128> {
   var gains = List.filled(network.node_count, i128(0))
-  add_gains(network, order, mark(network.node_count, protected), edit gains)
+  add_pair_gains(network, order, mark(network.node_count, protected), edit gains)
   gains
 }
 

@@ -1,7 +1,7 @@
 import crumble { Demand, Link, Measure, Network }
 import random
 import ../src/failures { mark }
-import ../src/trials { add_trial_gains }
+import ../src/largest_or_served_gains { add_largest_or_served_gains }
 import ./model { chain, direct_total, links_of, random_network, random_nodes }
 
 fn gains_of(
@@ -12,7 +12,14 @@ fn gains_of(
   nodes: [Int],
 ) -> List<i128> {
   var gains = List.filled(network.node_count, i128(0))
-  add_trial_gains(network, order, measure, mark(network.node_count, protected), nodes, edit gains)
+  add_largest_or_served_gains(
+    network,
+    order,
+    measure,
+    mark(network.node_count, protected),
+    nodes,
+    edit gains,
+  )
   gains
 }
 

@@ -1,6 +1,7 @@
-// Works out what protecting each node would gain, for all of the nodes in one backward replay.
+// Works out what protecting each node would gain in connected pairs, for all of the nodes in one
+// backward replay.
 
-part proofs/gains
+part proofs/pair_gains
 
 import ./counting { pairs_add }
 import ./direct_count { gain_from, gain_now, is_connected, up_after }
@@ -8,21 +9,26 @@ import ./failures { is_order, order_is_short, spared, step_back }
 import ./network { Link, Network, is_linked, max_nodes }
 import ./pieces { is_merged }
 import ./proofs/routes {
-  are_exact, gain_at_point, hold_links, hold_together, link_connects, merge_holds_together,
+  are_true_pieces, gain_at_point, hold_links, hold_together, link_connects, merge_holds_together,
   only_merges, pieces_count_pairs, return_holds_together, routes_chain,
 }
 import ./prospects { Prospects, is_apart, pairs_apart }
 import ./survivors { Survivors }
 
-// Adds to each node's total the pairs that protecting it as well would add over the order's steps.
-pub fn add_gains(network: Network, order: [Int], is_protected: [Bool], edit totals: List<i128>) {
+// Adds to each node's gain the pairs that protecting it as well would add over the order's steps.
+pub fn add_pair_gains(
+  network: Network,
+  order: [Int],
+  is_protected: [Bool],
+  edit gains: List<i128>,
+) {
   spec n = network.node_count
 
-  proved require is_order(n, order), is_protected.size == n, totals.size == n
-  proved require every total in totals { -(1 << 126) <= total <= 1 << 126 }
-  claim totals.size == n
+  proved require is_order(n, order), is_protected.size == n, gains.size == n
+  proved require every gain in gains { -(1 << 126) <= gain <= 1 << 126 }
+  claim gains.size == n
   claim every v in 0..n {
-    totals[v] == (old totals)[v] + gain_from(network, order, :pairs, is_protected, v, 0)
+    gains[v] == (old gains)[v] + gain_from(network, order, :pairs, is_protected, v, 0)
   }
 
   proof order_is_short(n, order)
@@ -31,35 +37,35 @@ pub fn add_gains(network: Network, order: [Int], is_protected: [Bool], edit tota
   touch_survivors(network, is_up, edit prospects)
 
   for step, node in reverse order {
-    invariant is_up == up_after(order[..step], is_protected) and totals.size == n
+    invariant is_up == up_after(order[..step], is_protected) and gains.size == n
 
     // The prover can find these two, but only by a long search.
     invariant prospects.growth.time == order.size - step
-    invariant every v in 0..n { is_up[v] or totals[v] == (old totals)[v] }
+    invariant every v in 0..n { is_up[v] or gains[v] == (old gains)[v] }
 
     // The pieces are the network's, and each node that's down touches just those that it borders.
     invariant is_current(network, is_up, prospects)
 
-    // A node's gain is kept in its prospect while it's down, and moves to its total as it returns.
+    // A node's gain is kept in its prospect while it's down, and moves to the list as it returns.
     invariant every v in 0..n {
       pending = if is_up[v] { 0 } else { prospects.exact_gain(v) }
-      totals[v] + pending
-        == (old totals)[v] + gain_from(network, order, :pairs, is_protected, v, step + 1)
+      gains[v] + pending
+        == (old gains)[v] + gain_from(network, order, :pairs, is_protected, v, step + 1)
     }
 
     proof step_back(order, is_protected, step)
     pass_step(network, is_up, edit prospects)
     prove every v in 0..n {
       pending = if is_up[v] { 0 } else { prospects.exact_gain(v) }
-      totals[v] + pending
-        == (old totals)[v] + gain_from(network, order, :pairs, is_protected, v, step + 1)
+      gains[v] + pending
+        == (old gains)[v] + gain_from(network, order, :pairs, is_protected, v, step + 1)
     } by {
       gain_at_point(network, order, :pairs, is_protected, v, step + 1)
     }
 
     if is_protected[node] { continue }
-    prove not is_up[node] and -(1 << 126) <= totals[node] <= 1 << 126
-    totals[node] += prospects.gain(node)
+    prove not is_up[node] and -(1 << 126) <= gains[node] <= 1 << 126
+    gains[node] += prospects.gain(node)
     restore(network, node, edit is_up, edit prospects)
   }
 
@@ -75,7 +81,7 @@ pub fn add_gains(network: Network, order: [Int], is_protected: [Bool], edit tota
 fn touch_survivors(network: Network, is_up: [Bool], edit prospects: Prospects) {
   spec n = network.node_count
 
-  proved require is_up.size == n, are_exact(network.links, is_up, prospects.piece_of())
+  proved require is_up.size == n, are_true_pieces(network.links, is_up, prospects.piece_of())
   proved require every v in 0..n { prospects.tracks(v) }
   proved require every v in 0..n {
     every x in 0..n {
