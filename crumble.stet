@@ -8,9 +8,13 @@ must terminate
 part src/replay
 part src/orders
 part src/summary
+part src/totals
 part src/protection
 part src/plans
-part src/proofs/crumble
+part src/proofs/replay
+part src/proofs/summary
+part src/proofs/totals
+part src/proofs/protection
 part src/proofs/plans
 
 import random

@@ -52,34 +52,6 @@ fn trace_curve(network: Network, order: [Int], is_protected: [Bool]) -> Curve {
   Curve { points }
 }
 
-// Adds up one measure along an order's curve. Unlike a curve, it needn't count the demand served.
-fn order_total(network: Network, order: [Int], measure: Measure, is_protected: [Bool]) -> i128 {
-  proved require is_order(network.node_count, order), is_protected.size == network.node_count
-  claim result == total_from(network, order, measure, is_protected, 0)
-
-  counts_demand = measure is :served
-  var survivors = Survivors.of(network, spared(order, is_protected), counts_demand)
-  proof value_is_direct(network, survivors, measure)
-  prove survivors.is_up == up_after(order, is_protected)
-  var sum = i128(survivors.value(measure))
-  for step, node in reverse order {
-    invariant survivors.is_exact(network)
-      and survivors.counts_demand == counts_demand
-      and survivors.is_up == up_after(order[..step], is_protected)
-
-    // The sum has the points from here to the end of the order.
-    invariant sum == total_from(network, order, measure, is_protected, step)
-
-    proof step_back(order, is_protected, step)
-    if not is_protected[node] { survivors.restore(network, node) }
-    proof value_is_direct(network, survivors, measure)
-    proof total_from_fits(network, order, measure, is_protected, step)
-    sum += survivors.value(measure)
-  }
-
-  sum
-}
-
 // Whether there's a point for the start and for each step, which equals a direct count after the
 // failures up to then.
 spec fn is_counted_directly(
