@@ -6,10 +6,11 @@ import ./direct_count {
   gain_now, is_connected, is_largest_piece, largest_piece, reach, served_demand,
 }
 import ./network { Link, Network, is_linked }
-import ./pair_gains { borders, joined_to, return_joins_group }
 import ./pieces { Pieces, keeps_numbers, piece_size }
+import ./proofs/groups {
+  borders, group_gains_piece, group_size, is_apart, joined_to, return_joins_group, with_piece,
+}
 import ./proofs/routes { are_true_pieces, pieces_decide }
-import ./prospects { group_gains_piece, group_size, is_apart, with_piece }
 import ./survivors { Measure, Survivors, counts_are_direct, demand_between, demand_into }
 
 // Listing a piece takes about as long as visiting this many links.

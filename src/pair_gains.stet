@@ -4,15 +4,16 @@
 part proofs/pair_gains
 
 import ./counting { pairs_add }
-import ./direct_count { gain_from, gain_now, is_connected, up_after }
+import ./direct_count { gain_from, gain_now, up_after }
 import ./failures { is_order, order_is_short, spared, step_back }
 import ./network { Link, Network, is_linked, max_nodes }
 import ./pieces { is_merged }
+import ./proofs/groups { borders, is_apart, joined_to, pairs_apart, return_joins_group }
 import ./proofs/routes {
-  are_true_pieces, gain_at_point, hold_links, hold_together, link_connects, merge_holds_together,
-  only_merges, pieces_count_pairs, return_holds_together, routes_chain,
+  are_true_pieces, gain_at_point, hold_links, hold_together, merge_holds_together, only_merges,
+  pieces_count_pairs, return_holds_together,
 }
-import ./prospects { Prospects, is_apart, pairs_apart }
+import ./prospects { Prospects }
 import ./survivors { Survivors }
 
 // Adds to each node's gain the pairs that protecting it as well would add over the order's steps.

@@ -11,10 +11,11 @@
 
 part proofs/prospects
 
-import ./counting { count_nodes, count_pairs, no_pairs, pairs_across, pairs_fit, same_pairs }
+import ./counting { no_pairs, pairs_fit, same_pairs }
 import ./growth { Growth }
 import ./network { max_nodes }
 import ./pieces { Pieces, are_apart, is_merged, piece_size }
+import ./proofs/groups { group_gains_piece, group_size, is_apart, pairs_apart, with_piece }
 
 // No gain over one order comes near this, and it leaves room in an i128 to add a few up.
 pub const max_gain: i128 = 1 << 100

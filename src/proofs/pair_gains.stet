@@ -2,14 +2,6 @@
 
 part of pair_gains
 
-// Whether node v is in node x's piece, or is linked to one of the known nodes there.
-pub spec fn borders(links: [Link], known: [Bool], piece_of: [Int], v: Int, x: Int) -> Bool {
-  opaque
-  piece_of.get(v) == piece_of.get(x) or any w, is_known in known {
-    is_known and is_linked(links, v, w) and piece_of.get(w) == piece_of.get(x)
-  }
-}
-
 // Whether each node that's down touches just the pieces that it borders. The known nodes are those
 // whose neighbors have been told that they're up.
 spec fn knows_borders(links: [Link], is_up: [Bool], known: [Bool], prospects: Prospects) -> Bool {
@@ -69,69 +61,6 @@ proof fn borders_after_merge(
           borders(links, known, was, v, x)
         }
     }
-  }
-}
-
-// Once a node is back, it and each node of a piece that it borders can reach each other.
-proof fn border_connects(
-  links: [Link],
-  was_up: [Bool],
-  is_up: [Bool],
-  piece_of: [Int],
-  v: Int,
-  x: Int,
-) {
-  require 0 <= v < was_up.size, 0 <= x < was_up.size, is_up == was_up.with_item_at(v, true)
-  require hold_together(links, is_up, piece_of), borders(links, was_up, piece_of, v, x)
-  claim is_up[x] and is_connected(links, is_up, x, v) and is_connected(links, is_up, v, x)
-
-  prove every w in 0..was_up.size {
-    if was_up[w] and is_linked(links, v, w) and piece_of[w] == piece_of[x] {
-      is_up[x] and is_connected(links, is_up, x, v) and is_connected(links, is_up, v, x)
-    }
-  } by {
-    link_connects(links, is_up, x, w, v, v)
-    link_connects(links, is_up, v, v, w, x)
-  }
-}
-
-// The pieces once a group of them has become part of node v's.
-pub spec fn joined_to(piece_of: [Int], group: [Bool], v: Int) -> [Int] {
-  opaque
-
-  require 0 <= v < piece_of.size, group.size == piece_of.size
-  claim result.size == piece_of.size
-  claim every x, piece in result {
-    piece == if group[x] { piece_of[v] } else { piece_of[x] }
-  }
-
-  range_list(0, piece_of.size).map(x => if group[x] { piece_of[v] } else { piece_of[x] })
-}
-
-// A node's return makes one piece of all those that it borders, and leaves the others alone.
-pub proof fn return_joins_group(
-  links: [Link],
-  was_up: [Bool],
-  piece_of: [Int],
-  v: Int,
-  group: [Bool],
-) {
-  spec (n, is_up) = (was_up.size, was_up.with_item_at(v, true))
-
-  require group.size == n, 0 <= v < n, are_true_pieces(links, was_up, piece_of)
-  require every x in 0..n { group[x] == borders(links, was_up, piece_of, v, x) }
-
-  claim are_true_pieces(links, is_up, joined_to(piece_of, group, v))
-
-  return_holds_together(links, was_up, is_up, piece_of, v)
-  prove every a in 0..n {
-    every b in 0..n {
-      if group[a] and group[b] { is_up[b] and is_connected(links, is_up, a, b) }
-    }
-  } by {
-    border_connects(links, was_up, is_up, piece_of, v, a)
-    border_connects(links, was_up, is_up, piece_of, v, b)
-    routes_chain(links, is_up, a, v, b)
   }
 }
 

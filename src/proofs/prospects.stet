@@ -45,17 +45,6 @@ pub spec fn Prospects.touched(self, v: Int) -> [Bool] {
   range_list(0, @size()).map(x => @touches(v, x))
 }
 
-pub spec fn group_size(group: [Bool]) -> Int { count_nodes(group.size, x => group.get(x) == true) }
-
-// The pairs of a group's nodes that are in different pieces.
-pub spec fn pairs_apart(piece_of: [Int], group: [Bool]) -> Int {
-  count_pairs(piece_of.size, (a, b) => is_apart(piece_of, group, a, b))
-}
-
-pub spec fn is_apart(piece_of: [Int], group: [Bool], a: Int, b: Int) -> Bool {
-  group.get(a) == true and group.get(b) == true and piece_of.get(a) != piece_of.get(b)
-}
-
 // Whether a node's prospect has the true counts for the pieces that it watches, and has gained no
 // more than an Int's worth of pairs in each step.
 pub spec fn Prospects.tracks(self, v: Int) -> Bool {
@@ -87,26 +76,6 @@ spec fn Prospect.lacks_piece(self, other: Prospect, size: Int, growth: Growth) -
   @watched_nodes == other.watched_nodes - size
     and @watched_pairs == other.watched_pairs - @watched_nodes * size
     and @exact_gain(growth) == other.exact_gain(growth)
-}
-
-// Adding a whole piece to a group pairs each of its nodes with each of those that were there.
-pub proof fn group_gains_piece(piece_of: [Int], was: [Bool], now: [Bool], piece: Int) {
-  require was.size == piece_of.size, now.size == piece_of.size
-  require every x, its in piece_of {
-    if its == piece { now[x] and not was[x] } else { now[x] == was[x] }
-  }
-
-  claim group_size(now) == group_size(was) + piece_size(piece_of, piece)
-  claim pairs_apart(piece_of, now)
-    == pairs_apart(piece_of, was) + group_size(was) * piece_size(piece_of, piece)
-
-  pairs_across(
-    piece_of.size,
-    (a, b) => is_apart(piece_of, was, a, b),
-    (a, b) => is_apart(piece_of, now, a, b),
-    x => was.get(x) == true,
-    x => piece_of.get(x) == piece,
-  )
 }
 
 proof fn nothing_watched(all: Prospects, v: Int) {
@@ -233,19 +202,6 @@ proof fn tracked_fits(all: Prospects, v: Int) {
   claim 0 <= v < all.size() and all.prospects[v].fits(all.growth)
 
   group_fits(all.piece_of(), all.watched(v))
-}
-
-// The group with a whole piece put in, or taken out.
-pub spec fn with_piece(piece_of: [Int], group: [Bool], piece: Int, is_in: Bool) -> [Bool] {
-  opaque
-
-  require group.size == piece_of.size
-  claim result.size == piece_of.size
-  claim every x, flag in result {
-    flag == if piece_of[x] == piece { is_in } else { group[x] }
-  }
-
-  range_list(0, piece_of.size).map(x => if piece_of[x] == piece { is_in } else { group[x] })
 }
 
 proof fn one_more_fits(all: Prospects, v: Int, piece: Int) {
