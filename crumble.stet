@@ -18,6 +18,7 @@ part src/proofs/protection
 part src/proofs/plans
 
 import random
+import ./src/bounds { max_total }
 import ./src/direct_count { flags, is_at_most, is_direct_count, total_from, total_over, up_after }
 import ./src/failures { are_nodes, check_order, is_order, mark, spared, step_back }
 import ./src/largest_or_served_gains { add_largest_or_served_gains }

@@ -1,5 +1,7 @@
 // Counts of nodes and of pairs of nodes, for claims and their proofs.
 
+import ./bounds { max_nodes }
+
 // The nodes below n that pass a test.
 pub spec fn count_nodes(n: Int, passes: fn(Int) -> Bool) -> Int { range_list(0, n).count(passes) }
 
@@ -83,7 +85,7 @@ proof fn pairs_at_most(n: Int, related: fn(Int, Int) -> Bool) {
 }
 
 pub proof fn pairs_fit(n: Int, related: fn(Int, Int) -> Bool) {
-  require 0 <= n <= 1 << 32
+  require 0 <= n <= max_nodes
   claim 0 <= count_pairs(n, related) <= Int.max_value()
 
   pairs_at_most(n, related)

@@ -1,6 +1,6 @@
 // Pieces that also know their past: for each node, the size of its piece added up over time.
 
-import ./network { max_nodes }
+import ./bounds { max_nodes }
 import ./pieces { Pieces, are_apart, is_merged, piece_size, sizes_after_merge }
 
 // A piece that grew by k at time t has been k short of its present size for t steps. Keeping that

@@ -9,6 +9,7 @@
 // try. So it's made afresh until that has cost a share of one such visit, and is kept from then on.
 // The gains are the same either way, and no node costs more than a few replays of its own would.
 
+import ./bounds { max_order_gain, max_running_gain, max_total }
 import ./direct_count { gain_from, gain_now, up_after }
 import ./failures { are_nodes, is_order, order_is_short, spared, step_back }
 import ./junction { Junction }
@@ -32,7 +33,7 @@ pub fn add_largest_or_served_gains(
 
   proved require measure is not :pairs
   proved require is_order(n, order), are_nodes(n, nodes), is_protected.size == n, gains.size == n
-  proved require every gain in gains { -(1 << 126) <= gain <= 1 << 126 }
+  proved require every gain in gains { -max_total <= gain <= max_total }
   claim gains.size == n
   claim every v in 0..n {
     gains[v]
@@ -63,9 +64,7 @@ pub fn add_largest_or_served_gains(
     }
 
     proof step_back(order, is_protected, step)
-    prove every v in 0..n {
-      -(1 << 126) - (1 << 96) <= gains[v] <= (1 << 126) + (1 << 96)
-    } by {
+    prove every v in 0..n { -max_running_gain <= gains[v] <= max_running_gain } by {
       gain_from_fits(network, order, measure, is_protected, v, step + 2)
     }
 
@@ -111,7 +110,7 @@ fn try_returns(
     gains.size == network.node_count
   proved require efforts.size == network.node_count, are_up_to_date(network, survivors, kept)
   proved require every node in down { survivors.is_up.get(node) == false }
-  proved require every gain in gains { -(1 << 126) - (1 << 96) <= gain <= (1 << 126) + (1 << 96) }
+  proved require every gain in gains { -max_running_gain <= gain <= max_running_gain }
 
   claim efforts.size == network.node_count and are_up_to_date(network, survivors, kept)
   claim gains.size == network.node_count
@@ -177,7 +176,7 @@ spec fn are_up_to_date(network: Network, survivors: Survivors, kept: Map<Int, Ju
   }
 }
 
-// An order has at most 2^32 steps, and none gains more than an Int holds.
+// An order has at most max_nodes steps, and none gains more than an Int holds.
 proof fn gain_from_fits(
   network: Network,
   order: [Int],
@@ -189,7 +188,9 @@ proof fn gain_from_fits(
   require is_order(network.node_count, order),
     0 <= v < is_protected.size,
     0 <= step <= order.size + 1
-  claim -(1 << 96) <= gain_from(network, order, measure, is_protected, v, step) <= 1 << 96
+  claim -max_order_gain
+    <= gain_from(network, order, measure, is_protected, v, step)
+    <= max_order_gain
 
   order_is_short(network.node_count, order)
   total_from_fits(network, order, measure, is_protected, step)

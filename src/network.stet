@@ -1,10 +1,8 @@
 // A network that has been checked, and indexed by node.
 
+import ./bounds { max_nodes }
 import ./counting { count_listed, count_nodes }
 import ./problem { Problem }
-
-// With more nodes than this, the number of pairs wouldn't fit in an Int.
-pub const max_nodes = 1 << 32
 
 // Joins two nodes, in both directions.
 pub data Link { from: Int, to: Int }

@@ -3,10 +3,11 @@
 
 part proofs/pair_gains
 
+import ./bounds { max_nodes, max_total }
 import ./counting { pairs_add }
 import ./direct_count { gain_from, gain_now, up_after }
 import ./failures { is_order, order_is_short, spared, step_back }
-import ./network { Link, Network, is_linked, max_nodes }
+import ./network { Link, Network, is_linked }
 import ./pieces { is_merged }
 import ./proofs/groups { borders, is_apart, joined_to, pairs_apart, return_joins_group }
 import ./proofs/routes {
@@ -26,7 +27,7 @@ pub fn add_pair_gains(
   spec n = network.node_count
 
   proved require is_order(n, order), is_protected.size == n, gains.size == n
-  proved require every gain in gains { -(1 << 126) <= gain <= 1 << 126 }
+  proved require every gain in gains { -max_total <= gain <= max_total }
   claim gains.size == n
   claim every v in 0..n {
     gains[v] == (old gains)[v] + gain_from(network, order, :pairs, is_protected, v, 0)
@@ -65,7 +66,7 @@ pub fn add_pair_gains(
     }
 
     if is_protected[node] { continue }
-    prove not is_up[node] and -(1 << 126) <= gains[node] <= 1 << 126
+    prove not is_up[node] and -max_total <= gains[node] <= max_total
     gains[node] += prospects.gain(node)
     restore(network, node, edit is_up, edit prospects)
   }

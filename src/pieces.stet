@@ -4,8 +4,8 @@
 // it's relabeled, so all the merges together take O(n log n), and finding a node's piece is one
 // read.
 
+import ./bounds { max_nodes }
 import ./counting { count_nodes, count_pairs, pairs_across, pairs_fit }
-import ./network { max_nodes }
 
 // A piece has the number of one of its members.
 pub type Pieces {

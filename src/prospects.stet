@@ -11,14 +11,11 @@
 
 part proofs/prospects
 
+import ./bounds { max_nodes, max_prospect_gain }
 import ./counting { no_pairs, pairs_fit, same_pairs }
 import ./growth { Growth }
-import ./network { max_nodes }
 import ./pieces { Pieces, are_apart, is_merged, piece_size }
 import ./proofs/groups { group_gains_piece, group_size, is_apart, pairs_apart, with_piece }
-
-// No gain over one order comes near this, and it leaves room in an i128 to add a few up.
-pub const max_gain: i128 = 1 << 100
 
 type Prospect {
   // A node in the largest piece that it touches.
@@ -67,7 +64,7 @@ pub fn Prospects.new(take pieces: Pieces) -> Prospects {
 // Returns the pairs that a node would have connected in each step so far, added up.
 pub fn Prospects.gain(self, node: Int) -> i128 {
   proved require @tracks(node)
-  claim result == @exact_gain(node) and 0 <= result <= max_gain
+  claim result == @exact_gain(node) and 0 <= result <= max_prospect_gain
 
   proof tracked_fits(self, node)
   @prospects[node].gain(@growth)

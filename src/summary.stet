@@ -131,7 +131,7 @@ fn spread_and_total(curves: [Curve], step: Int, measure: Measure) -> (Spread, i1
 // Multiplies before it rounds, so that a measure which never falls keeps exactly 1.
 fn share_kept(totals: [i128]) -> F64? {
   proved require totals.size > 0, every total in totals { total >= 0 }
-  proved require totals.sum() <= 1 << 126, totals[0] * totals.size <= 1 << 126
+  proved require totals.sum() <= max_total, totals[0] * totals.size <= max_total
   proved require every total in totals { total <= totals[0] }
   claim is_share_kept(totals, result) and is_share_in_range(totals, result)
 

@@ -100,7 +100,7 @@ fn gains_of(
         }
     }
 
-    prove every node, gain in gains { -(1 << 126) <= gain <= 1 << 126 } by {
+    prove every node, gain in gains { -max_total <= gain <= max_total } by {
       total_over_fits(network, orders, measure, is_protected, at)
       total_over_fits(network, orders, measure, is_protected.with_item_at(node, true), at)
     }

@@ -24,7 +24,7 @@ proof fn one_more_plan_pick(request: Request, way: Way, picks: [PlanPick], pick:
   claim 0 <= pick.node < was.size and 1 <= pick.cost <= request.money_after(picks)
   claim request.with_picks(more) == was.with_item_at(pick.node, true)
   claim request.total_with(more) == request.total_with(picks) + pick.gain
-  claim 0 <= request.total_with(more) <= 1 << 126
+  claim 0 <= request.total_with(more) <= max_total
   claim request.are_each_next(way, more) and request.are_new_offers(more)
 
   prove 0 <= pick.node < was.size

@@ -187,7 +187,7 @@ spec fn counts_fit(nodes: Int, pairs: Int) -> Bool {
 spec fn Prospect.fits(self, growth: Growth) -> Bool {
   0 <= @anchor < growth.pieces.piece_of.size
     and counts_fit(@watched_nodes, @watched_pairs)
-    and 0 <= @exact_gain(growth) <= max_gain
+    and 0 <= @exact_gain(growth) <= max_prospect_gain
 }
 
 proof fn group_fits(piece_of: [Int], group: [Bool]) {

@@ -9,7 +9,7 @@ proof fn totals_fit(totals: [Int], curve_count: Int) {
   require totals.size > 0, curve_count * totals.size <= Int.max_value()
   require every total in totals { 0 <= total <= most }
 
-  claim totals.sum() <= 1 << 126 and totals[0] * totals.size <= 1 << 126
+  claim totals.sum() <= max_total and totals[0] * totals.size <= max_total
 
   sum_bounds(totals, total => total, 0, most)
   prove totals[0] * totals.size <= most * totals.size
