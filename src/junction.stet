@@ -11,7 +11,9 @@ import ./proofs/groups {
   borders, group_gains_piece, group_size, is_apart, joined_to, return_joins_group, with_piece,
 }
 import ./proofs/routes { are_true_pieces, pieces_decide }
-import ./survivors { Measure, Survivors, counts_are_direct, demand_between, demand_into }
+import ./survivors {
+  Measure, Survivors, counts_are_direct, demand_between, demand_into, demand_to_self, own_demand,
+}
 
 // Listing a piece takes about as long as visiting this many links.
 const effort_per_piece = 4.0
@@ -22,7 +24,7 @@ pub type Junction {
   touched: Set<Int>,
   tally: Tally,
   // The demand from the node to itself, or 0 if the survivors don't count demand.
-  own_demand: Int,
+  to_self: Int,
 }
 
 // The counts for some pieces.
@@ -42,21 +44,19 @@ pub fn Junction.new(network: Network, survivors: Survivors, node: Int) -> Juncti
   claim result.node == node and result.is_exact(network, survivors)
 
   pieces = survivors.pieces
-  var first = pieces.piece_of[node], own_demand = 0
+  var first = pieces.piece_of[node], to_self = 0
   var effort = F64(network.neighbors[node].size)
   if survivors.counts_demand {
     // The other pieces join the largest one at a time, so its members are never visited.
     first = largest_touched(network, survivors, node)
-    proof own_demand_fits(network, node)
-    prove every it in network.demands_at[node] { it.amount >= 0 }
-    own_demand = network.demands_at[node].sum(it => if it.from == it.to { it.amount } else { 0 })
+    to_self = own_demand(network, node)
     effort += F64(network.demands_at[node].size)
   }
 
   var touched = Set<Int>()
   touched.add(first)
   tally = Tally { size: pieces.size_of(first), demand_across: 0, effort }
-  var junction = Junction { node, touched, tally, own_demand }
+  var junction = Junction { node, touched, tally, to_self }
   proof one_piece_counts(network, piece_of, junction.group(piece_of), first)
   junction.join(network, survivors, pieces.piece_of[node])
   for at, neighbor in network.neighbors[node] {
@@ -109,7 +109,7 @@ pub fn Junction.gain(
   if measure is :largest {
     max(@tally.size - survivors.largest, 0)
   } else {
-    @tally.demand_across + @own_demand
+    @tally.demand_across + @to_self
   }
 }
 
@@ -284,7 +284,7 @@ pub spec fn Junction.awaits(self, network: Network, survivors: Survivors, other:
   @node != other.node
     and is_up.get(@node) == false
     and @tally.counts(network, survivors, @group_with(piece_of, other))
-    and @own_demand == (if survivors.counts_demand { demand_to_self(network, @node) } else { 0 })
+    and @to_self == (if survivors.counts_demand { demand_to_self(network, @node) } else { 0 })
     and @touched.has(other.node) == would_meet(links, is_up, piece_of, @node, other.node)
     and (every piece in @touched { piece_of.get(piece) == piece })
     and every x, piece in piece_of {

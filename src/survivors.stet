@@ -97,11 +97,8 @@ pub fn Survivors.restore(edit self, network: Network, node: Int) {
   proof largest_after_return(network, was_up, @is_up, @pieces, node, @largest)
   proof served_fits(network, was_up, @pieces.piece_of)
   proof served_fits(network, @is_up, @pieces.piece_of)
-  prove every it in network.demands_at[node] { it.amount >= 0 }
   @largest = max(@largest, 1)
-  if @counts_demand {
-    @served += network.demands_at[node].sum(it => if it.from == it.to { it.amount } else { 0 })
-  }
+  if @counts_demand { @served += own_demand(network, node) }
 
   for at, neighbor in network.neighbors[node] {
     invariant @counts_pieces(network) and @is_up == was_up.with_item_at(node, true)
@@ -137,6 +134,16 @@ fn Survivors.connect(edit self, network: Network, a: Int, b: Int) {
   proof served_fits(network, @is_up, @pieces.piece_of)
   @served += joined
   @largest = max(@largest, @pieces.size_of(large))
+}
+
+// Returns the demand from a node to itself, which is served whenever the node is up.
+pub fn own_demand(network: Network, node: Int) -> Int {
+  proved require 0 <= node < network.node_count
+  claim result == demand_to_self(network, node) and result >= 0
+
+  proof own_demand_fits(network, node)
+  prove every it in network.demands_at[node] { it.amount >= 0 }
+  network.demands_at[node].sum(it => if it.from == it.to { it.amount } else { 0 })
 }
 
 // Returns the demand between one piece and some others. It only looks at the one's members, so it

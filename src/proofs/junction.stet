@@ -16,7 +16,7 @@ spec fn Junction.group(self, piece_of: [Int]) -> [Bool] {
 // borders.
 spec fn Junction.adds_up(self, network: Network, survivors: Survivors) -> Bool {
   @tally.counts(network, survivors, @group(survivors.pieces.piece_of))
-    and @own_demand == if survivors.counts_demand { demand_to_self(network, @node) } else { 0 }
+    and @to_self == if survivors.counts_demand { demand_to_self(network, @node) } else { 0 }
 }
 
 // For each node, whether its piece passes a test.
@@ -118,19 +118,8 @@ spec fn demand_apart(network: Network, piece_of: [Int], group: [Bool]) -> Int {
   network.demands.sum(it => if is_apart(piece_of, group, it.from, it.to) { it.amount } else { 0 })
 }
 
-spec fn demand_to_self(network: Network, v: Int) -> Int {
-  network.demands.sum(it => if it.from == v and it.to == v { it.amount } else { 0 })
-}
-
 proof fn demand_across_fits(network: Network, piece_of: [Int], group: [Bool]) {
   claim 0 <= demand_apart(network, piece_of, group) <= Int.max_value()
-}
-
-proof fn own_demand_fits(network: Network, v: Int) {
-  require 0 <= v < network.node_count
-  claim 0 <= demand_to_self(network, v) <= Int.max_value()
-  claim demand_to_self(network, v)
-    == network.demands_at[v].sum(it => if it.from == it.to { it.amount } else { 0 })
 }
 
 proof fn one_piece_counts(network: Network, piece_of: [Int], group: [Bool], piece: Int) {

@@ -93,8 +93,7 @@ proof fn demand_after_return(
   require was_up.size == network.node_count, hold_together(network.links, was_up, piece_of)
   require was_up.get(node) == false, is_up == was_up.with_item_at(node, true)
   claim demand_within(network, is_up, piece_of)
-    == demand_within(network, was_up, piece_of)
-      + network.demands_at[node].sum(it => if it.from == it.to { it.amount } else { 0 })
+    == demand_within(network, was_up, piece_of) + demand_to_self(network, node)
 }
 
 proof fn demand_from_one_more(
@@ -199,4 +198,15 @@ pub proof fn value_is_direct(network: Network, survivors: Survivors, measure: Me
 
   counts_are_direct(network, survivors)
   pieces_count_pairs(network, survivors.is_up, survivors.pieces.piece_of)
+}
+
+pub spec fn demand_to_self(network: Network, v: Int) -> Int {
+  network.demands.sum(it => if it.from == v and it.to == v { it.amount } else { 0 })
+}
+
+proof fn own_demand_fits(network: Network, v: Int) {
+  require 0 <= v < network.node_count
+  claim 0 <= demand_to_self(network, v) <= Int.max_value()
+  claim demand_to_self(network, v)
+    == network.demands_at[v].sum(it => if it.from == it.to { it.amount } else { 0 })
 }
