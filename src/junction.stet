@@ -12,7 +12,7 @@ import ./proofs/groups {
 }
 import ./proofs/routes { are_true_pieces, pieces_decide }
 import ./survivors {
-  Measure, Survivors, counts_are_direct, demand_between, demand_into, demand_to_self, own_demand,
+  Survivors, counts_are_direct, demand_between, demand_into, demand_to_self, own_demand,
 }
 
 // Listing a piece takes about as long as visiting this many links.
@@ -46,7 +46,7 @@ pub fn Junction.new(network: Network, survivors: Survivors, node: Int) -> Juncti
   pieces = survivors.pieces
   var first = pieces.piece_of[node], to_self = 0
   var effort = F64(network.neighbors[node].size)
-  if survivors.counts_demand {
+  if survivors.measure is :served {
     // The other pieces join the largest one at a time, so its members are never visited.
     first = largest_touched(network, survivors, node)
     to_self = own_demand(network, node)
@@ -84,17 +84,12 @@ pub fn Junction.new(network: Network, survivors: Survivors, node: Int) -> Juncti
 pub fn Junction.effort(self) -> F64 { @tally.effort }
 
 // Returns what the node's return would add to the largest piece or the demand served.
-pub fn Junction.gain(
-  self,
-  network: ProofOnly<Network>,
-  survivors: Survivors,
-  measure: Measure,
-) -> Int {
+pub fn Junction.gain(self, network: ProofOnly<Network>, survivors: Survivors) -> Int {
   spec piece_of = survivors.pieces.piece_of
 
   proved require survivors.is_exact(network), @is_exact(network, survivors)
-  proved require measure is :largest or (measure is :served and survivors.counts_demand)
-  claim result == gain_now(network, survivors.is_up, measure, @node)
+  proved require survivors.measure is not :pairs
+  claim result == gain_now(network, survivors.is_up, survivors.measure, @node)
 
   proof counts_are_direct(network, survivors)
   proof return_makes_piece(
@@ -106,7 +101,7 @@ pub fn Junction.gain(
     survivors.largest,
   )
   proof return_serves(network, survivors.is_up, piece_of, @node, @group(piece_of))
-  if measure is :largest {
+  if survivors.measure is :largest {
     max(@tally.size - survivors.largest, 0)
   } else {
     @tally.demand_across + @to_self
@@ -243,7 +238,7 @@ fn Tally.add(
   proof demand_across_fits(network, piece_of, now)
   @size += pieces.size_of(piece)
   @effort += effort_per_piece
-  if not survivors.counts_demand { return }
+  if survivors.measure is not :served { return }
   @demand_across += demand_between(network, pieces, piece, is_counted)
   for member in pieces.members[piece] { @effort += F64(1 + network.demands_at[member].size) }
 }
@@ -284,7 +279,7 @@ pub spec fn Junction.awaits(self, network: Network, survivors: Survivors, other:
   @node != other.node
     and is_up.get(@node) == false
     and @tally.counts(network, survivors, @group_with(piece_of, other))
-    and @to_self == (if survivors.counts_demand { demand_to_self(network, @node) } else { 0 })
+    and @to_self == (if survivors.measure is :served { demand_to_self(network, @node) } else { 0 })
     and @touched.has(other.node) == would_meet(links, is_up, piece_of, @node, other.node)
     and (every piece in @touched { piece_of.get(piece) == piece })
     and every x, piece in piece_of {
@@ -304,6 +299,6 @@ pub spec fn has_returned(
     and junction.is_exact(network, was)
     and was.is_up.get(junction.node) == false
     and now.is_up == was.is_up.with_item_at(junction.node, true)
-    and now.counts_demand == was.counts_demand
+    and now.measure == was.measure
     and keeps_numbers(was.pieces.piece_of, now.pieces.piece_of)
 }

@@ -41,13 +41,12 @@ pub fn add_largest_or_served_gains(
         + if nodes.has(v) { gain_from(network, order, measure, is_protected, v, 0) } else { 0 }
   }
 
-  var survivors =
-    Survivors.of(network, spared(order, is_protected), counts_demand: measure is :served)
+  var survivors = Survivors.of(network, spared(order, is_protected), measure)
   var down = Set.of(nodes.filter(node => survivors.is_up.get(node) == false))
   var efforts = List.filled(network.node_count, 0.0), kept = Map<Int, Junction>()
   for step, node in reverse order {
     invariant survivors.is_exact(network)
-      and survivors.counts_demand == (measure is :served)
+      and survivors.measure == measure
       and survivors.is_up == up_after(order[..step], is_protected)
 
     // A junction that's kept has the counts that one made afresh would.
@@ -105,7 +104,7 @@ fn try_returns(
   edit gains: List<i128>,
 ) {
   proved require measure is not :pairs,
-    survivors.counts_demand == (measure is :served),
+    survivors.measure == measure,
     survivors.is_exact(network),
     gains.size == network.node_count
   proved require efforts.size == network.node_count, are_up_to_date(network, survivors, kept)
@@ -130,12 +129,12 @@ fn try_returns(
     }
 
     if kept.get(node) is some(junction) {
-      gains[node] += junction.gain(proof_only(network), survivors, measure)
+      gains[node] += junction.gain(proof_only(network), survivors)
       continue
     }
 
     junction = Junction(network, survivors, node)
-    gains[node] += junction.gain(proof_only(network), survivors, measure)
+    gains[node] += junction.gain(proof_only(network), survivors)
     if junction.effort() <= effort_per_step { continue }
     efforts[node] += junction.effort() - effort_per_step
     if efforts[node] > limit { kept[node] = junction }
@@ -153,7 +152,7 @@ fn effort_to_keep(network: Network, measure: Measure) -> F64 {
 fn restore(network: Network, node: Int, edit survivors: Survivors, edit kept: Map<Int, Junction>) {
   proved require survivors.is_exact(network), survivors.is_up.get(node) == false
   proved require are_up_to_date(network, survivors, kept)
-  claim survivors.is_exact(network) and survivors.counts_demand == old survivors.counts_demand
+  claim survivors.is_exact(network) and survivors.measure == old survivors.measure
   claim survivors.is_up == (old survivors.is_up).with_item_at(node, true)
   claim are_up_to_date(network, survivors, kept)
 

@@ -34,7 +34,7 @@ pub fn add_pair_gains(
   }
 
   proof order_is_short(n, order)
-  survivors = Survivors.of(network, spared(order, is_protected), counts_demand: false)
+  survivors = Survivors.of(network, spared(order, is_protected), :pairs)
   var is_up = copy survivors.is_up, prospects = Prospects(survivors.into_pieces())
   touch_survivors(network, is_up, edit prospects)
 

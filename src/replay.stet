@@ -30,13 +30,13 @@ fn trace_curve(network: Network, order: [Int], is_protected: [Bool]) -> Curve {
   proved require is_order(network.node_count, order), is_protected.size == network.node_count
   claim is_counted_directly(network, order, is_protected, result.points)
 
-  var survivors = Survivors.of(network, spared(order, is_protected), counts_demand: true)
+  var survivors = Survivors.of(network, spared(order, is_protected), :served)
   proof counts_are_direct(network, survivors)
   prove survivors.is_up == up_after(order, is_protected)
   var points = List.filled(order.size + 1, survivors.point())
   for step, node in reverse order {
     invariant survivors.is_exact(network)
-      and survivors.counts_demand
+      and survivors.measure is :served
       and survivors.is_up == up_after(order[..step], is_protected)
     invariant every later in step..=order.size {
       is_direct_count(network, up_after(order[..later], is_protected), points[later])

@@ -36,23 +36,23 @@ pub type Survivors {
   pub readonly is_up: List<Bool>,
   pub readonly pieces: Pieces,
   pub readonly largest: Int,
-  // A network may have far more demands than links, so they're only counted on request.
-  pub readonly counts_demand: Bool,
-  served: Int,
+  pub readonly measure: Measure,
+  // A network may have far more demands than links, so this is none unless it's the measure.
+  served: Int?,
 }
 
 // These nodes are up, and the rest are down.
-pub fn Survivors.of(network: Network, nodes: [Int], counts_demand: Bool) -> Survivors {
+pub fn Survivors.of(network: Network, nodes: [Int], measure: Measure) -> Survivors {
   proved require is_order(network.node_count, nodes)
   claim result.is_exact(network) and marks(result.is_up, network.node_count, nodes)
-  claim result.counts_demand == counts_demand
+  claim result.measure == measure
 
   var survivors = Survivors {
     is_up: List.filled(network.node_count, false),
     pieces: Pieces(network.node_count),
     largest: 0,
-    counts_demand,
-    served: 0,
+    measure,
+    served: if measure is :served { 0 } else { none },
   }
 
   for at, node in nodes {
@@ -65,20 +65,16 @@ pub fn Survivors.of(network: Network, nodes: [Int], counts_demand: Bool) -> Surv
   survivors
 }
 
-pub fn Survivors.point(self) -> Point {
-  proved require @counts_demand
-
-  Point { largest: @largest, pairs: @pieces.pairs, served: @served }
+// Returns the count for their measure.
+pub fn Survivors.value(self) -> Int {
+  @served else if @measure is :pairs { @pieces.pairs } else { @largest }
 }
 
-pub fn Survivors.value(self, measure: Measure) -> Int {
-  proved require @counts_demand or measure is not :served
+// The other two measures are always counted, so survivors for the demand served have all three.
+pub fn Survivors.point(self) -> Point {
+  proved require @measure is :served
 
-  match measure {
-    :largest => @largest
-    :pairs => @pieces.pairs
-    :served => @served
-  }
+  Point { largest: @largest, pairs: @pieces.pairs, served: @value() }
 }
 
 pub fn Survivors.into_pieces(take self) -> Pieces { @pieces }
@@ -87,7 +83,7 @@ pub fn Survivors.into_pieces(take self) -> Pieces { @pieces }
 pub fn Survivors.restore(edit self, network: Network, node: Int) {
   proved require @is_exact(network), @is_up.get(node) == false
   claim @is_exact(network) and @is_up == (old @is_up).with_item_at(node, true)
-  claim @counts_demand == old @counts_demand
+  claim @measure == old @measure
   claim keeps_numbers(old @pieces.piece_of, @pieces.piece_of)
 
   spec was_up = @is_up
@@ -98,7 +94,7 @@ pub fn Survivors.restore(edit self, network: Network, node: Int) {
   proof served_fits(network, was_up, @pieces.piece_of)
   proof served_fits(network, @is_up, @pieces.piece_of)
   @largest = max(@largest, 1)
-  if @counts_demand { @served += own_demand(network, node) }
+  if edit @served is some(served) { served += own_demand(network, node) }
 
   for at, neighbor in network.neighbors[node] {
     invariant @counts_pieces(network) and @is_up == was_up.with_item_at(node, true)
@@ -114,25 +110,24 @@ pub fn Survivors.restore(edit self, network: Network, node: Int) {
 fn Survivors.connect(edit self, network: Network, a: Int, b: Int) {
   proved require @counts_pieces(network), is_linked(network.links, a, b)
   proved require @is_up.get(a) == true, @is_up.get(b) == true
-  claim @counts_pieces(network) and @is_up == old @is_up and @counts_demand == old @counts_demand
+  claim @counts_pieces(network) and @is_up == old @is_up and @measure == old @measure
   claim @pieces.piece_of[a] == @pieces.piece_of[b]
     and only_merges(old @pieces.piece_of, @pieces.piece_of)
   claim keeps_numbers(old @pieces.piece_of, @pieces.piece_of)
 
   (small, large) = @pieces.separating(a, b) else return
   spec was = @pieces
-  joined = if @counts_demand {
-    demand_between(network, @pieces, small, piece => piece == large)
-  } else {
-    0
+  spec merged = was.piece_of.map(piece => if piece == small { large } else { piece })
+  proof demand_after_merge(network, @is_up, was, merged, small, large)
+  proof served_fits(network, @is_up, merged)
+  if edit @served is some(served) {
+    served += demand_between(network, @pieces, small, piece => piece == large)
   }
 
   @pieces.merge(small, large)
+  prove @pieces.piece_of == merged
   proof merge_holds_together(network.links, @is_up, was.piece_of, @pieces.piece_of, a, b)
-  proof demand_after_merge(network, @is_up, was, @pieces.piece_of, small, large)
   proof largest_after_merge(@is_up, was, @pieces, small, large, @largest)
-  proof served_fits(network, @is_up, @pieces.piece_of)
-  @served += joined
   @largest = max(@largest, @pieces.size_of(large))
 }
 

@@ -48,14 +48,13 @@ fn order_total(network: Network, order: [Int], measure: Measure, is_protected: [
   proved require is_order(network.node_count, order), is_protected.size == network.node_count
   claim result == total_from(network, order, measure, is_protected, 0)
 
-  counts_demand = measure is :served
-  var survivors = Survivors.of(network, spared(order, is_protected), counts_demand)
-  proof value_is_direct(network, survivors, measure)
+  var survivors = Survivors.of(network, spared(order, is_protected), measure)
+  proof value_is_direct(network, survivors)
   prove survivors.is_up == up_after(order, is_protected)
-  var sum = i128(survivors.value(measure))
+  var sum = i128(survivors.value())
   for step, node in reverse order {
     invariant survivors.is_exact(network)
-      and survivors.counts_demand == counts_demand
+      and survivors.measure == measure
       and survivors.is_up == up_after(order[..step], is_protected)
 
     // The sum has the points from here to the end of the order.
@@ -63,9 +62,9 @@ fn order_total(network: Network, order: [Int], measure: Measure, is_protected: [
 
     proof step_back(order, is_protected, step)
     if not is_protected[node] { survivors.restore(network, node) }
-    proof value_is_direct(network, survivors, measure)
+    proof value_is_direct(network, survivors)
     proof total_from_fits(network, order, measure, is_protected, step)
-    sum += survivors.value(measure)
+    sum += survivors.value()
   }
 
   sum

@@ -13,8 +13,7 @@ test "a junction that's kept gains what a direct count does, as each other node 
   network = random_network(edit rng, rng.between(1, 12))
   order = random_nodes(edit rng, network.node_count)
   node = order.first() else return
-  var survivors =
-    Survivors.of(network, spared(order, mark(network.node_count, [])), measure is :served)
+  var survivors = Survivors.of(network, spared(order, mark(network.node_count, [])), measure)
   var junction = Junction(network, survivors, node)
   for step in reverse 1..order.size {
     returning = Junction(network, survivors, order[step])
@@ -24,6 +23,6 @@ test "a junction that's kept gains what a direct count does, as each other node 
     junction.after_return(proof_only(network), proof_only(was), survivors, returning)
     gain = value_of(direct_count(network, order[..step], [node]), measure)
       - value_of(direct_count(network, order[..step], []), measure)
-    expect junction.gain(proof_only(network), survivors, measure) == gain
+    expect junction.gain(proof_only(network), survivors) == gain
   }
 }

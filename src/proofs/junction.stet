@@ -16,7 +16,7 @@ spec fn Junction.group(self, piece_of: [Int]) -> [Bool] {
 // borders.
 spec fn Junction.adds_up(self, network: Network, survivors: Survivors) -> Bool {
   @tally.counts(network, survivors, @group(survivors.pieces.piece_of))
-    and @to_self == if survivors.counts_demand { demand_to_self(network, @node) } else { 0 }
+    and @to_self == if survivors.measure is :served { demand_to_self(network, @node) } else { 0 }
 }
 
 // For each node, whether its piece passes a test.
@@ -35,7 +35,7 @@ spec fn Tally.counts(self, network: Network, survivors: Survivors, group: [Bool]
   piece_of.size == network.node_count
     and @size == group_size(group)
     and @demand_across
-      == if survivors.counts_demand { demand_apart(network, piece_of, group) } else { 0 }
+      == if survivors.measure is :served { demand_apart(network, piece_of, group) } else { 0 }
 }
 
 // Whether node v is down, and the group is the nodes of the pieces that it borders.

@@ -7,7 +7,12 @@ pub spec fn Survivors.counts_pieces(self, network: Network) -> Bool {
   @is_up.size == network.node_count
     and hold_together(network.links, @is_up, @pieces.piece_of)
     and is_largest(@is_up, @pieces, @largest)
-    and @served == if @counts_demand { demand_within(network, @is_up, @pieces.piece_of) } else { 0 }
+    and (@served is not none) == (@measure is :served)
+    and if @served is some(served) {
+      served == demand_within(network, @is_up, @pieces.piece_of)
+    } else {
+      true
+    }
 }
 
 spec fn is_largest(is_up: [Bool], pieces: Pieces, size: Int) -> Bool {
@@ -178,7 +183,7 @@ pub proof fn counts_are_direct(network: Network, survivors: Survivors) {
   require survivors.is_exact(network)
 
   claim is_largest_piece(network, is_up, survivors.largest)
-  claim if survivors.counts_demand { is_direct_count(network, is_up, survivors.point()) }
+  claim if survivors.measure is :served { is_direct_count(network, is_up, survivors.point()) }
 
   pieces_decide(links, is_up, piece_of)
   pieces_count_pairs(network, is_up, piece_of)
@@ -192,9 +197,9 @@ pub proof fn counts_are_direct(network: Network, survivors: Survivors) {
   }
 }
 
-pub proof fn value_is_direct(network: Network, survivors: Survivors, measure: Measure) {
-  require survivors.is_exact(network), survivors.counts_demand or measure is not :served
-  claim survivors.value(measure) == measured(network, survivors.is_up, measure)
+pub proof fn value_is_direct(network: Network, survivors: Survivors) {
+  require survivors.is_exact(network)
+  claim survivors.value() == measured(network, survivors.is_up, survivors.measure)
 
   counts_are_direct(network, survivors)
   pieces_count_pairs(network, survivors.is_up, survivors.pieces.piece_of)
