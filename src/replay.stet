@@ -30,26 +30,47 @@ fn trace_curve(network: Network, order: [Int], is_protected: [Bool]) -> Curve {
   proved require is_order(network.node_count, order), is_protected.size == network.node_count
   claim is_counted_directly(network, order, is_protected, result.points)
 
-  var survivors = Survivors.of(network, spared(order, is_protected), :served)
-  proof counts_are_direct(network, survivors)
-  prove survivors.is_up == up_after(order, is_protected)
-  var points = List.filled(order.size + 1, survivors.point())
-  for step, node in reverse order {
-    invariant survivors.is_exact(network)
-      and survivors.measure is :served
-      and survivors.is_up == up_after(order[..step], is_protected)
-    invariant every later in step..=order.size {
+  var points = List.filled(order.size + 1, Point { largest: 0, pairs: 0, served: 0 })
+  spec var done = order.size + 1
+  replay_backward(network, order, :served, is_protected, (step, survivors) => {
+    invariant points.size == order.size + 1 and 0 <= done <= order.size + 1
+    invariant every later in done..=order.size {
       is_direct_count(network, up_after(order[..later], is_protected), points[later])
     }
 
-    proof step_back(order, is_protected, step)
-    if not is_protected[node] { survivors.restore(network, node) }
+    prove step == done - 1
     proof counts_are_direct(network, survivors)
     points[step] = survivors.point()
-  }
+    prove is_direct_count(network, up_after(order[..step], is_protected), points[step])
+    spec done -= 1
+  })
 
   proof direct_counts_decline(network, order, is_protected, points)
   Curve { points }
+}
+
+// Visits the survivors at each point of an order's curve, from the last point to the first.
+fn replay_backward(
+  network: Network,
+  order: [Int],
+  measure: Measure,
+  is_protected: [Bool],
+  visit: fn(Int, Survivors),
+) {
+  proved require is_order(network.node_count, order), is_protected.size == network.node_count
+
+  var survivors = Survivors.of(network, spared(order, is_protected), measure)
+  prove survivors.is_up == up_after(order, is_protected)
+  visit(order.size, survivors)
+  for step, node in reverse order {
+    invariant survivors.is_exact(network)
+      and survivors.measure == measure
+      and survivors.is_up == up_after(order[..step], is_protected)
+
+    proof step_back(order, is_protected, step)
+    if not is_protected[node] { survivors.restore(network, node) }
+    visit(step, survivors)
+  }
 }
 
 // Whether there's a point for the start and for each step, which equals a direct count after the

@@ -43,29 +43,22 @@ pub fn total_pairs(network: Network, orders: [List<Int>], protected: [Int] = [])
   total(network, orders, :pairs, protected)
 }
 
-// Adds up one measure along an order's curve. Unlike a curve, it needn't count the demand served.
+// Adds up one measure along an order's curve.
 fn order_total(network: Network, order: [Int], measure: Measure, is_protected: [Bool]) -> i128 {
   proved require is_order(network.node_count, order), is_protected.size == network.node_count
   claim result == total_from(network, order, measure, is_protected, 0)
 
-  var survivors = Survivors.of(network, spared(order, is_protected), measure)
-  proof value_is_direct(network, survivors)
-  prove survivors.is_up == up_after(order, is_protected)
-  var sum = i128(survivors.value())
-  for step, node in reverse order {
-    invariant survivors.is_exact(network)
-      and survivors.measure == measure
-      and survivors.is_up == up_after(order[..step], is_protected)
+  var sum: i128 = 0
+  spec var done = order.size + 1
+  replay_backward(network, order, measure, is_protected, (step, survivors) => {
+    // The sum has the points that have been visited.
+    invariant sum == total_from(network, order, measure, is_protected, done)
 
-    // The sum has the points from here to the end of the order.
-    invariant sum == total_from(network, order, measure, is_protected, step)
-
-    proof step_back(order, is_protected, step)
-    if not is_protected[node] { survivors.restore(network, node) }
     proof value_is_direct(network, survivors)
     proof total_from_fits(network, order, measure, is_protected, step)
     sum += survivors.value()
-  }
+    spec done -= 1
+  })
 
   sum
 }
