@@ -1,5 +1,6 @@
 // The pieces that meet at a node that's down, which say what its return would add.
 
+part junction_keeper
 part proofs/junction
 
 import ./direct_count {
@@ -15,11 +16,8 @@ import ./survivors {
   Survivors, counts_are_direct, demand_between, demand_into, demand_to_self, own_demand,
 }
 
-// Listing a piece takes about as long as visiting this many links.
-const effort_per_piece = 4.0
-
 pub type Junction {
-  pub readonly node: Int,
+  node: Int,
   // The pieces that the node's return would join. Its own is one of them.
   touched: Set<Int>,
   tally: Tally,
@@ -33,8 +31,6 @@ type Tally {
   size: Int,
   // The demand between two of them, or 0 if the survivors don't count demand.
   demand_across: Int,
-  // Roughly how many nodes, links and demands were visited to count them.
-  effort: F64,
 }
 
 pub fn Junction.new(network: Network, survivors: Survivors, node: Int) -> Junction {
@@ -45,17 +41,15 @@ pub fn Junction.new(network: Network, survivors: Survivors, node: Int) -> Juncti
 
   pieces = survivors.pieces
   var first = pieces.piece_of[node], to_self = 0
-  var effort = F64(network.neighbors[node].size)
   if survivors.measure is :served {
     // The other pieces join the largest one at a time, so its members are never visited.
     first = largest_touched(network, survivors, node)
     to_self = own_demand(network, node)
-    effort += F64(network.demands_at[node].size)
   }
 
   var touched = Set<Int>()
   touched.add(first)
-  tally = Tally { size: pieces.size_of(first), demand_across: 0, effort }
+  tally = Tally { size: pieces.size_of(first), demand_across: 0 }
   var junction = Junction { node, touched, tally, to_self }
   proof one_piece_counts(network, piece_of, junction.group(piece_of), first)
   junction.join(network, survivors, pieces.piece_of[node])
@@ -81,10 +75,8 @@ pub fn Junction.new(network: Network, survivors: Survivors, node: Int) -> Juncti
   junction
 }
 
-pub fn Junction.effort(self) -> F64 { @tally.effort }
-
 // Returns what the node's return would add to the largest piece or the demand served.
-pub fn Junction.gain(self, network: ProofOnly<Network>, survivors: Survivors) -> Int {
+fn Junction.gain(self, network: ProofOnly<Network>, survivors: Survivors) -> Int {
   spec piece_of = survivors.pieces.piece_of
 
   proved require survivors.is_exact(network), @is_exact(network, survivors)
@@ -113,7 +105,7 @@ pub fn Junction.gain(self, network: ProofOnly<Network>, survivors: Survivors) ->
 //
 // It counts the other's pieces but doesn't list them, since they're about to be one piece, and a
 // hub's would take a lot of memory in each junction. The other node stands for them until then.
-pub fn Junction.before_return(edit self, network: Network, survivors: Survivors, other: Junction) {
+fn Junction.before_return(edit self, network: Network, survivors: Survivors, other: Junction) {
   spec piece_of = survivors.pieces.piece_of
 
   proved require survivors.is_exact(network), @node != other.node
@@ -156,7 +148,7 @@ pub fn Junction.before_return(edit self, network: Network, survivors: Survivors,
 }
 
 // Call this just after. The other's pieces are one piece now, and the demand across them is served.
-pub fn Junction.after_return(
+fn Junction.after_return(
   edit self,
   network: ProofOnly<Network>,
   was: ProofOnly<Survivors>,
@@ -237,10 +229,8 @@ fn Tally.add(
   proof demand_gains_piece(network, pieces, was, now, piece, is_counted)
   proof demand_across_fits(network, piece_of, now)
   @size += pieces.size_of(piece)
-  @effort += effort_per_piece
   if survivors.measure is not :served { return }
   @demand_across += demand_between(network, pieces, piece, is_counted)
-  for member in pieces.members[piece] { @effort += F64(1 + network.demands_at[member].size) }
 }
 
 fn largest_touched(network: Network, survivors: Survivors, node: Int) -> Int {
@@ -263,7 +253,7 @@ fn largest_touched(network: Network, survivors: Survivors, node: Int) -> Int {
 }
 
 // Whether the node is down, touches just the pieces that it borders, and has their counts.
-pub spec fn Junction.is_exact(self, network: Network, survivors: Survivors) -> Bool {
+spec fn Junction.is_exact(self, network: Network, survivors: Survivors) -> Bool {
   opaque
   piece_of = survivors.pieces.piece_of
   @adds_up(network, survivors)
@@ -273,7 +263,7 @@ pub spec fn Junction.is_exact(self, network: Network, survivors: Survivors) -> B
 
 // Whether the junction is ready for the other node's return. If the two meet, it has the counts for
 // the pieces of both, and lists the other node.
-pub spec fn Junction.awaits(self, network: Network, survivors: Survivors, other: Junction) -> Bool {
+spec fn Junction.awaits(self, network: Network, survivors: Survivors, other: Junction) -> Bool {
   opaque
   (links, is_up, piece_of) = (network.links, survivors.is_up, survivors.pieces.piece_of)
   @node != other.node
@@ -288,12 +278,7 @@ pub spec fn Junction.awaits(self, network: Network, survivors: Survivors, other:
 }
 
 // Whether the only change is that the junction's node has returned.
-pub spec fn has_returned(
-  network: Network,
-  was: Survivors,
-  now: Survivors,
-  junction: Junction,
-) -> Bool {
+spec fn has_returned(network: Network, was: Survivors, now: Survivors, junction: Junction) -> Bool {
   was.is_exact(network)
     and now.is_exact(network)
     and junction.is_exact(network, was)

@@ -1,7 +1,7 @@
 import crumble { Measure }
 import random
 import ../src/failures { mark, spared }
-import ../src/junction { Junction }
+import ../src/junction { Junction, JunctionKeeper }
 import ../src/survivors { Survivors, value_of }
 import ./model { direct_count, random_network, random_nodes }
 
@@ -13,16 +13,13 @@ test "a junction that's kept gains what a direct count does, as each other node 
   network = random_network(edit rng, rng.between(1, 12))
   order = random_nodes(edit rng, network.node_count)
   node = order.first() else return
-  var survivors = Survivors.of(network, spared(order, mark(network.node_count, [])), measure)
-  var junction = Junction(network, survivors, node)
+  survivors = Survivors.of(network, spared(order, mark(network.node_count, [])), measure)
+  var keeper = JunctionKeeper(network, survivors)
+  keeper.keep(Junction(network, survivors, node))
   for step in reverse 1..order.size {
-    returning = Junction(network, survivors, order[step])
-    junction.before_return(network, survivors, returning)
-    was = copy survivors
-    survivors.restore(network, order[step])
-    junction.after_return(proof_only(network), proof_only(was), survivors, returning)
+    keeper.restore(network, order[step])
     gain = value_of(direct_count(network, order[..step], [node]), measure)
       - value_of(direct_count(network, order[..step], []), measure)
-    expect junction.gain(proof_only(network), survivors) == gain
+    expect keeper.gain(network, node) == gain
   }
 }
