@@ -100,30 +100,28 @@ fn Junction.gain(self, network: ProofOnly<Network>, survivors: Survivors) -> Int
   }
 }
 
-// Call this just before another node returns, with that node's junction. If the two nodes are
-// linked or touch the same piece, this one will then touch all that the other does.
+// Counts the pieces of both junctions, if their nodes are linked or touch the same piece. Once the
+// other node has returned, this one will touch them all.
 //
-// It counts the other's pieces but doesn't list them, since they're about to be one piece, and a
-// hub's would take a lot of memory in each junction. The other node stands for them until then.
-fn Junction.before_return(edit self, network: Network, survivors: Survivors, other: Junction) {
+// It doesn't list them, since the other's are about to be one piece, and a hub's would take a lot
+// of memory in each junction.
+fn Junction.joint_tally(self, network: Network, survivors: Survivors, other: Junction) -> Tally? {
   spec piece_of = survivors.pieces.piece_of
 
   proved require survivors.is_exact(network), @node != other.node
   proved require @is_exact(network, survivors), other.is_exact(network, survivors)
-  claim @node == old @node and @awaits(network, survivors, other)
+  claim @is_joint_tally(network, survivors, other, result)
 
   meets =
     network.neighbors[other.node].has(@node) or other.touched.any(piece => @touched.has(piece))
   prove network.neighbors[other.node].has(@node) == is_linked(network.links, @node, other.node)
   proof junctions_meet(network, survivors, self, other)
-  if not meets {
-    prove @group_with(piece_of, other) == @group(piece_of)
-    return
-  }
+  if not meets { return none }
 
+  var tally = @tally
   prove @group_so_far(piece_of, other, 0) == @group(piece_of)
   for at in 0..other.touched.size {
-    invariant @tally.counts(network, survivors, @group_so_far(piece_of, other, at))
+    invariant tally.counts(network, survivors, @group_so_far(piece_of, other, at))
 
     piece = other.touched.key_at(at)
     spec (was, now) = (@group_so_far(piece_of, other, at), @group_so_far(piece_of, other, at + 1))
@@ -134,39 +132,36 @@ fn Junction.before_return(edit self, network: Network, survivors: Survivors, oth
     }
 
     prove nodes_where(piece_of, it => @touched.has(it) or is_before(other.touched, it, at)) == was
-    @tally.add(
-      network,
-      survivors,
-      piece,
-      it => @touched.has(it) or is_before(other.touched, it, at),
-    )
+    tally.add(network, survivors, piece, it => @touched.has(it) or is_before(other.touched, it, at))
   }
 
-  spec all = @group_so_far(piece_of, other, other.touched.size)
-  @touched.add(other.node)
-  prove @group_with(piece_of, other) == all
+  prove @group_with(piece_of, other, true) == @group_so_far(piece_of, other, other.touched.size)
+  tally
 }
 
-// Call this just after. The other's pieces are one piece now, and the demand across them is served.
-fn Junction.after_return(
+// Catches up with another node's return, given that node's junction and their joint tally from just
+// before. The other's pieces are one piece now, and the demand across them is served.
+fn Junction.catch_up(
   edit self,
   network: ProofOnly<Network>,
   was: ProofOnly<Survivors>,
   survivors: Survivors,
   other: Junction,
+  joint: Tally?,
 ) {
   spec piece_of = survivors.pieces.piece_of
 
-  proved require has_returned(network, was, survivors, other), @awaits(network, was, other)
+  proved require has_returned(network, was, survivors, other), @node != other.node
+  proved require @is_exact(network, was), @is_joint_tally(network, was, other, joint)
   claim @node == old @node and @is_exact(network, survivors)
 
-  spec group = @group_with(was.pieces.piece_of, other)
-  proof junction_after_return(network, was, survivors, self, other)
-  if not @touched.has(other.node) {
-    prove @group(piece_of) == group
-    return
+  spec group = @group_with(was.pieces.piece_of, other, joint is not none)
+  proof junction_after_return(network, was, survivors, self, other, joint is not none)
+  if joint is none {
+    prove @group(piece_of) == group and group == @group(was.pieces.piece_of)
   }
 
+  tally = joint else return
   merged = survivors.pieces.piece_of[other.node]
   for piece in other.touched {
     invariant every it: Int {
@@ -181,6 +176,7 @@ fn Junction.after_return(
   }
 
   @touched.add(merged)
+  @tally = tally
   @tally.demand_across -= other.tally.demand_across
   prove @group(piece_of) == group
 }
@@ -259,31 +255,4 @@ spec fn Junction.is_exact(self, network: Network, survivors: Survivors) -> Bool 
   @adds_up(network, survivors)
     and (every piece in @touched { piece_of.get(piece) == piece })
     and is_bordered(network, survivors.is_up, piece_of, @node, @group(piece_of))
-}
-
-// Whether the junction is ready for the other node's return. If the two meet, it has the counts for
-// the pieces of both, and lists the other node.
-spec fn Junction.awaits(self, network: Network, survivors: Survivors, other: Junction) -> Bool {
-  opaque
-  (links, is_up, piece_of) = (network.links, survivors.is_up, survivors.pieces.piece_of)
-  @node != other.node
-    and is_up.get(@node) == false
-    and @tally.counts(network, survivors, @group_with(piece_of, other))
-    and @to_self == (if survivors.measure is :served { demand_to_self(network, @node) } else { 0 })
-    and @touched.has(other.node) == would_meet(links, is_up, piece_of, @node, other.node)
-    and (every piece in @touched { piece_of.get(piece) == piece })
-    and every x, piece in piece_of {
-      x == other.node or @touched.has(piece) == borders(links, is_up, piece_of, @node, x)
-    }
-}
-
-// Whether the only change is that the junction's node has returned.
-spec fn has_returned(network: Network, was: Survivors, now: Survivors, junction: Junction) -> Bool {
-  was.is_exact(network)
-    and now.is_exact(network)
-    and junction.is_exact(network, was)
-    and was.is_up.get(junction.node) == false
-    and now.is_up == was.is_up.with_item_at(junction.node, true)
-    and now.measure == was.measure
-    and keeps_numbers(was.pieces.piece_of, now.pieces.piece_of)
 }

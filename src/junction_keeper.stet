@@ -86,13 +86,14 @@ pub fn JunctionKeeper.restore(edit self, network: Network, node: Int) {
   @kept.swap_remove(node)
   if @kept.is_empty() { return @survivors.restore(network, node) }
 
+  // The tallies have to come first, since the return merges the pieces that they count.
   returning = Junction(network, @survivors, node)
+  tallies =
+    List.filled_by(@kept.size, at => @kept.value_at(at).joint_tally(network, @survivors, returning))
   spec was = @survivors
-  for _, edit junction in @kept { junction.before_return(network, @survivors, returning) }
-
   @survivors.restore(network, node)
-  for _, edit junction in @kept {
-    junction.after_return(proof_only(network), proof_only(was), @survivors, returning)
+  for at, joint in tallies {
+    @kept.value_at(at).catch_up(proof_only(network), proof_only(was), @survivors, returning, joint)
   }
 }
 

@@ -172,20 +172,41 @@ spec fn would_meet(links: [Link], is_up: [Bool], piece_of: [Int], v: Int, u: Int
   }
 }
 
-// The junction's group, with the other's too if it lists the other's node.
-spec fn Junction.group_with(self, piece_of: [Int], other: Junction) -> [Bool] {
+// The junction's group, with the other's too if they meet.
+spec fn Junction.group_with(self, piece_of: [Int], other: Junction, meets: Bool) -> [Bool] {
   opaque
 
   claim result.size == piece_of.size
   claim every x, flag in result {
-    flag
-      == (@touched.has(piece_of[x])
-        or (@touched.has(other.node) and other.touched.has(piece_of[x])))
+    flag == (@touched.has(piece_of[x]) or (meets and other.touched.has(piece_of[x])))
   }
 
-  piece_of.map(
-    piece => @touched.has(piece) or (@touched.has(other.node) and other.touched.has(piece))
-  )
+  piece_of.map(piece => @touched.has(piece) or (meets and other.touched.has(piece)))
+}
+
+// Whether this has the counts for the pieces of both junctions if they meet, and is none otherwise.
+spec fn Junction.is_joint_tally(
+  self,
+  network: Network,
+  survivors: Survivors,
+  other: Junction,
+  joint: Tally?,
+) -> Bool {
+  piece_of = survivors.pieces.piece_of
+  meets = would_meet(network.links, survivors.is_up, piece_of, @node, other.node)
+  tally = joint else return not meets
+  meets and tally.counts(network, survivors, @group_with(piece_of, other, true))
+}
+
+// Whether the only change is that the junction's node has returned.
+spec fn has_returned(network: Network, was: Survivors, now: Survivors, junction: Junction) -> Bool {
+  was.is_exact(network)
+    and now.is_exact(network)
+    and junction.is_exact(network, was)
+    and was.is_up.get(junction.node) == false
+    and now.is_up == was.is_up.with_item_at(junction.node, true)
+    and now.measure == was.measure
+    and keeps_numbers(was.pieces.piece_of, now.pieces.piece_of)
 }
 
 // The junction's group, with the first few of the other's pieces.
@@ -298,12 +319,15 @@ proof fn junction_after_return(
   now: Survivors,
   mine: Junction,
   other: Junction,
+  meets: Bool,
 ) {
   spec (earlier, later) = (was.pieces.piece_of, now.pieces.piece_of)
-  spec (joined, group) = (other.group(earlier), mine.group_with(earlier, other))
-  spec meets = mine.touched.has(other.node)
+  spec (joined, group) = (other.group(earlier), mine.group_with(earlier, other, meets))
 
-  require has_returned(network, was, now, other), mine.awaits(network, was, other)
+  require has_returned(network, was, now, other),
+    mine.is_exact(network, was),
+    mine.node != other.node
+  require meets == would_meet(network.links, was.is_up, earlier, mine.node, other.node)
 
   claim is_bordered(network, now.is_up, later, mine.node, group)
   claim demand_apart(network, later, group)
@@ -318,6 +342,7 @@ proof fn junction_after_return(
   claim 0 <= demand_apart(network, later, group) <= Int.max_value()
 
   down_is_alone(network, was, other.node)
+  junctions_meet(network, was, mine, other)
   pieces_after_return(network, was, now, other)
   borders_after_other_returns(network, was.is_up, earlier, later, mine.node, other.node, joined)
   prove every x, is_joined in joined {
