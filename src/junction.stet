@@ -21,17 +21,14 @@ pub type Junction {
   // The pieces that the node's return would join. Its own is one of them.
   touched: Set<Int>,
   tally: Tally,
-  // The demand from the node to itself, or 0 if the survivors don't count demand.
-  to_self: Int,
 }
 
-// The counts for some pieces.
-type Tally {
-  // The nodes in them.
-  size: Int,
-  // The demand between two of them, or 0 if the survivors don't count demand.
-  demand_across: Int,
-}
+// What the survivors' measure needs to know about some pieces that meet at a node.
+type Tally =
+  // For the largest piece, the nodes in them.
+  | size(Int)
+  // For the demand served, the demand between two of them, and that from the node to itself.
+  | demand(Int, Int)
 
 pub fn Junction.new(network: Network, survivors: Survivors, node: Int) -> Junction {
   spec piece_of = survivors.pieces.piece_of
@@ -40,17 +37,16 @@ pub fn Junction.new(network: Network, survivors: Survivors, node: Int) -> Juncti
   claim result.node == node and result.is_exact(network, survivors)
 
   pieces = survivors.pieces
-  var first = pieces.piece_of[node], to_self = 0
-  if survivors.measure is :served {
+  (first, tally) = if survivors.measure is :served {
     // The other pieces join the largest one at a time, so its members are never visited.
-    first = largest_touched(network, survivors, node)
-    to_self = own_demand(network, node)
+    (largest_touched(network, survivors, node), Tally.demand(0, own_demand(network, node)))
+  } else {
+    (pieces.piece_of[node], Tally.size(pieces.size_of(pieces.piece_of[node])))
   }
 
   var touched = Set<Int>()
   touched.add(first)
-  tally = Tally { size: pieces.size_of(first), demand_across: 0 }
-  var junction = Junction { node, touched, tally, to_self }
+  var junction = Junction { node, touched, tally }
   proof one_piece_counts(network, piece_of, junction.group(piece_of), first)
   junction.join(network, survivors, pieces.piece_of[node])
   for at, neighbor in network.neighbors[node] {
@@ -93,10 +89,9 @@ fn Junction.gain(self, network: ProofOnly<Network>, survivors: Survivors) -> Int
     survivors.largest,
   )
   proof return_serves(network, survivors.is_up, piece_of, @node, @group(piece_of))
-  if survivors.measure is :largest {
-    max(@tally.size - survivors.largest, 0)
-  } else {
-    @tally.demand_across + @to_self
+  match @tally {
+    :size(size) => max(size - survivors.largest, 0)
+    :demand(across, to_self) => across + to_self
   }
 }
 
@@ -122,6 +117,7 @@ fn Junction.joint_tally(self, network: Network, survivors: Survivors, other: Jun
   prove @group_so_far(piece_of, other, 0) == @group(piece_of)
   for at in 0..other.touched.size {
     invariant tally.counts(network, survivors, @group_so_far(piece_of, other, at))
+      and tally.to_self() == @tally.to_self()
 
     piece = other.touched.key_at(at)
     spec (was, now) = (@group_so_far(piece_of, other, at), @group_so_far(piece_of, other, at + 1))
@@ -177,7 +173,7 @@ fn Junction.catch_up(
 
   @touched.add(merged)
   @tally = tally
-  @tally.demand_across -= other.tally.demand_across
+  if edit @tally is :demand(across, _) and other.tally is :demand(served, _) { across -= served }
   prove @group(piece_of) == group
 }
 
@@ -218,15 +214,16 @@ fn Tally.add(
   proved require @counts(network, survivors, was),
     0 <= piece < network.node_count,
     not is_counted(piece)
-  claim @counts(network, survivors, now)
+  claim @counts(network, survivors, now) and @to_self() == (old self).to_self()
 
   pieces = survivors.pieces
   proof group_gains_piece(piece_of, was, now, piece)
   proof demand_gains_piece(network, pieces, was, now, piece, is_counted)
   proof demand_across_fits(network, piece_of, now)
-  @size += pieces.size_of(piece)
-  if survivors.measure is not :served { return }
-  @demand_across += demand_between(network, pieces, piece, is_counted)
+  match edit self {
+    :size(size) => size += pieces.size_of(piece)
+    :demand(across, _) => across += demand_between(network, pieces, piece, is_counted)
+  }
 }
 
 fn largest_touched(network: Network, survivors: Survivors, node: Int) -> Int {

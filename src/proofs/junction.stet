@@ -16,7 +16,15 @@ spec fn Junction.group(self, piece_of: [Int]) -> [Bool] {
 // borders.
 spec fn Junction.adds_up(self, network: Network, survivors: Survivors) -> Bool {
   @tally.counts(network, survivors, @group(survivors.pieces.piece_of))
-    and @to_self == if survivors.measure is :served { demand_to_self(network, @node) } else { 0 }
+    and if @tally.to_self() is some(amount) {
+      amount == demand_to_self(network, @node)
+    } else {
+      true
+    }
+}
+
+spec fn Tally.to_self(self) -> Int? {
+  if self is :demand(_, amount) { amount } else { none }
 }
 
 // For each node, whether its piece passes a test.
@@ -29,13 +37,14 @@ spec fn nodes_where(piece_of: [Int], passes: fn(Int) -> Bool) -> [Bool] {
   piece_of.map(piece => passes(piece))
 }
 
-// Whether these are the counts for a group of nodes.
+// Whether this is the count for a group of nodes, by the survivors' measure.
 spec fn Tally.counts(self, network: Network, survivors: Survivors, group: [Bool]) -> Bool {
   piece_of = survivors.pieces.piece_of
-  piece_of.size == network.node_count
-    and @size == group_size(group)
-    and @demand_across
-      == if survivors.measure is :served { demand_apart(network, piece_of, group) } else { 0 }
+  piece_of.size == network.node_count and match self {
+    :size(size) => survivors.measure is not :served and size == group_size(group)
+    :demand(across, _) =>
+      survivors.measure is :served and across == demand_apart(network, piece_of, group)
+  }
 }
 
 // Whether node v is down, and the group is the nodes of the pieces that it borders.
@@ -195,7 +204,9 @@ spec fn Junction.is_joint_tally(
   piece_of = survivors.pieces.piece_of
   meets = would_meet(network.links, survivors.is_up, piece_of, @node, other.node)
   tally = joint else return not meets
-  meets and tally.counts(network, survivors, @group_with(piece_of, other, true))
+  meets
+    and tally.counts(network, survivors, @group_with(piece_of, other, true))
+    and tally.to_self() == @tally.to_self()
 }
 
 // Whether the only change is that the junction's node has returned.
