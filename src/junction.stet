@@ -37,21 +37,23 @@ pub fn Junction.new(network: Network, survivors: Survivors, node: Int) -> Juncti
   claim result.node == node and result.is_exact(network, survivors)
 
   pieces = survivors.pieces
+  own = pieces.piece_of[node]
   (first, tally) = if survivors.measure is :served {
     // The other pieces join the largest one at a time, so its members are never visited.
     (largest_touched(network, survivors, node), Tally.demand(0, own_demand(network, node)))
   } else {
-    (pieces.piece_of[node], Tally.size(pieces.size_of(pieces.piece_of[node])))
+    (own, Tally.size(pieces.size_of(own)))
   }
 
   var touched = Set<Int>()
   touched.add(first)
   var junction = Junction { node, touched, tally }
   proof one_piece_counts(network, piece_of, junction.group(piece_of), first)
-  junction.join(network, survivors, pieces.piece_of[node])
+  if own != first { junction.join(network, survivors, own) }
   for at, neighbor in network.neighbors[node] {
     invariant junction.node == node and junction.adds_up(network, survivors)
-    invariant junction.touched.has(piece_of[node])
+    invariant junction.touched.has(own)
+      and junction.touched.has(first)
       and every piece in junction.touched { piece_of.get(piece) == piece }
     invariant every x, piece in piece_of {
       if junction.touched.has(piece) { borders(network.links, survivors.is_up, piece_of, node, x) }
@@ -61,7 +63,9 @@ pub fn Junction.new(network: Network, survivors: Survivors, node: Int) -> Juncti
       if survivors.is_up.get(other) == true { junction.touched.has(piece_of[other]) }
     }
 
-    if survivors.is_up[neighbor] { junction.join(network, survivors, pieces.piece_of[neighbor]) }
+    // Most neighbors are often in the largest piece, and comparing is quicker than a lookup.
+    piece = pieces.piece_of[neighbor]
+    if survivors.is_up[neighbor] and piece != first { junction.join(network, survivors, piece) }
   }
 
   prove every v in 0..network.node_count {
@@ -191,11 +195,14 @@ fn Junction.join(edit self, network: Network, survivors: Survivors, piece: Int) 
     @touched.has(other) == (other == piece or (old @touched).has(other))
   }
 
-  if @touched.has(piece) { return }
   spec was = @group(piece_of)
-  prove nodes_where(piece_of, other => @touched.has(other)) == was
-  @tally.add(network, survivors, piece, other => @touched.has(other))
-  @touched.add(piece)
+  if not @touched.add(piece) {
+    prove @group(piece_of) == was
+    return
+  }
+
+  prove nodes_where(piece_of, other => other != piece and @touched.has(other)) == was
+  @tally.add(network, survivors, piece, other => other != piece and @touched.has(other))
   prove @group(piece_of) == with_piece(piece_of, was, piece, true)
 }
 
@@ -236,10 +243,9 @@ fn largest_touched(network: Network, survivors: Survivors, node: Int) -> Int {
   pieces = survivors.pieces
   var largest = pieces.piece_of[node]
   for neighbor in network.neighbors[node] {
+    if not survivors.is_up[neighbor] { continue }
     piece = pieces.piece_of[neighbor]
-    if pieces.size_of(piece) > pieces.size_of(largest) and survivors.is_up[neighbor] {
-      largest = piece
-    }
+    if pieces.size_of(piece) > pieces.size_of(largest) { largest = piece }
   }
 
   largest
