@@ -23,7 +23,7 @@ import ./src/direct_count { flags, is_at_most, is_direct_count, total_from, tota
 import ./src/failures { are_nodes, check_order, is_order, mark, spared, step_back }
 import ./src/largest_or_served_gains { add_largest_or_served_gains }
 import ./src/network as networks { degree }
-import ./src/offers as offering { are_offers, best_offer, check_offers, is_best_offer, outranks }
+import ./src/offers as offering { Choices, are_offers, check_offers, outranks }
 import ./src/pair_gains { add_pair_gains }
 import ./src/problem
 import ./src/proofs/routes { counts_stay_up, total_from_fits }

@@ -9,6 +9,9 @@ pub data Offer { node: Int, cost: Int }
 // An offer that a plan takes, and what it adds to the total, given the picks before it.
 pub data PlanPick { node: Int, cost: Int, gain: i128 }
 
+// The offers that are left and fit the money, and the gains by node.
+pub data Choices { offers: List<Offer>, gains: List<i128> }
+
 pub type Way =
   // Takes the largest gain per unit of cost, then the larger gain, and then the lower node.
   | by_value
@@ -27,14 +30,14 @@ pub fn check_offers(node_count: Size, offers: [Offer]) fails Problem {
   }
 }
 
-// Returns the pick that this way makes from the offers that gain anything. The gains are by node.
-pub fn best_offer(way: Way, offers: [Offer], gains: [i128]) -> PlanPick? {
-  proved require are_offers(gains.size, offers)
-  claim is_best_offer(way, offers, gains, result)
+// Returns the pick that this way makes from the offers that gain anything.
+pub fn Choices.best(self, way: Way) -> PlanPick? {
+  proved require are_offers(@gains.size, @offers)
+  claim is_best_offer(way, @offers, @gains, result)
 
   var best: PlanPick? = none
-  for offer in offers {
-    pick = PlanPick { node: offer.node, cost: offer.cost, gain: gains[offer.node] }
+  for offer in @offers {
+    pick = PlanPick { node: offer.node, cost: offer.cost, gain: @gains[offer.node] }
     if pick.gain <= 0 { continue }
     if best is some(leader) and not is_ahead(way, pick, leader) { continue }
     best = pick

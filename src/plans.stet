@@ -23,8 +23,13 @@ type Request {
   protected: [Int],
 }
 
-// The offers that are left and fit the money, and the gains by node.
-type Choices { offers: List<Offer>, gains: List<i128> }
+// What both ways start from, which is worked out once.
+type Start {
+  is_protected: List<Bool>,
+  total: i128,
+  // For the first pick.
+  choices: Choices,
+}
 
 // Makes a plan each way, and returns the one that gains more, or else the cheaper, or else the one
 // by value. Both are greedy, so some other set of offers within the budget may do better.
@@ -80,22 +85,32 @@ pub fn plan(
   is_protected = mark(network.node_count, protected)
 
   request = Request { network, orders, measure, offers, budget, protected }
+  choices = request.choices(is_protected, budget)
+  request.choose_plan(Start { is_protected, total: total_before, choices }, prefer)
+}
 
-  // Both ways make their first pick from the same choices.
-  first = request.choices(is_protected, budget)
-  if prefer is some(way) {
-    return request.preferred_plan(way, is_protected, total_before, first)
+// Decides which way's plan to return, and only makes a plan that could be the one.
+fn Request.choose_plan(self, start: Start, prefer: Way?) -> Plan {
+  proved require @starts_from(start)
+  claim @keeps_promises(result) and @beats_each_offer(result)
+  claim if prefer is some(way) {
+    @follows_preference(way, result)
+  } else {
+    every other: Plan {
+      if @is_greedy(other) { not is_better(other, result) }
+    }
   }
 
-  by_value = request.plan_by(:by_value, is_protected, total_before, first)
-  by_gain = request.plan_by(:by_gain, is_protected, total_before, first)
-  proof by_gain_beats_each_offer(request, by_gain)
-  prove every other: Plan {
-    if request.is_greedy(other) { other == by_value or other == by_gain }
-  } by {
-    one_plan_each_way(request, other, if other.way is :by_value { by_value } else { by_gain })
+  claim if prefer is some(:by_gain) or result.picks.is_empty() {
+    result.way == (prefer else :by_value)
   }
 
+  if prefer is some(:by_gain) { return @plan_by(:by_gain, start) }
+  by_value = @plan_by(:by_value, start)
+  if prefer is some(:by_value) and @matches_best_offer(start, by_value) { return by_value }
+
+  // If by value was preferred, it fell short of a single offer, so the plan by gain wins here.
+  by_gain = @plan_by(:by_gain, start)
   if (by_gain.total_after, -by_gain.spent) > (by_value.total_after, -by_value.spent) {
     by_gain
   } else {
@@ -105,56 +120,32 @@ pub fn plan(
 
 // A bargain can leave no money for an offer that alone gains more than the whole plan by value. The
 // plan by gain never falls short like that, since it starts with the best single offer.
-fn Request.preferred_plan(
-  self,
-  way: Way,
-  is_protected: [Bool],
-  total_before: i128,
-  first: Choices,
-) -> Plan {
-  proved require @is_valid(), points_in(@orders) <= Int.max_value()
-  proved require is_protected == @with_picks([]), total_before == @total_with([])
-  proved require @are_choices(is_protected, @budget, first)
-  claim @is_greedy(result) and @are_new_offers(result.picks) and result.spent <= @budget
-  claim result.total_after == total_before + result.picks.sum(pick => pick.gain)
-  claim @beats_each_offer(result) and @follows_preference(way, result)
-  claim if way is :by_gain or result.picks.is_empty() { result.way == way }
+fn Request.matches_best_offer(self, start: Start, made: Plan) -> Bool {
+  proved require @starts_from(start), @is_greedy(made), made.total_after >= made.total_before
+  claim result == @beats_each_offer(made)
 
-  if way is :by_value {
-    by_value = @plan_by(:by_value, is_protected, total_before, first)
-    prove every other: Plan {
-      if other.way is :by_value and @is_greedy(other) { other == by_value }
-    } by {
-      one_plan_each_way(self, other, by_value)
-    }
-
-    proof total_over_fits(@network, @orders, @measure, is_protected, @orders.size)
-    proof total_over_fits(@network, @orders, @measure, @with_picks(by_value.picks), @orders.size)
-    best_single = first.best(:by_gain) else return by_value
-    if by_value.total_after - total_before >= best_single.gain { return by_value }
-  }
-
-  by_gain = @plan_by(:by_gain, is_protected, total_before, first)
-  proof by_gain_beats_each_offer(self, by_gain)
-  by_gain
+  proof total_over_fits(@network, @orders, @measure, start.is_protected, @orders.size)
+  proof total_over_fits(@network, @orders, @measure, @with_picks(made.picks), @orders.size)
+  best_single = start.choices.best(:by_gain) else return true
+  made.total_after - made.total_before >= best_single.gain
 }
 
-fn Request.plan_by(
-  self,
-  way: Way,
-  was_protected: [Bool],
-  total_before: i128,
-  first: Choices,
-) -> Plan {
-  proved require @is_valid(), points_in(@orders) <= Int.max_value()
-  proved require was_protected == @with_picks([]), total_before == @total_with([])
-  proved require @are_choices(was_protected, @budget, first)
-  claim result.way == way and @is_greedy(result) and @are_new_offers(result.picks)
-  claim 0 <= result.spent <= @budget
-  claim result.total_after == total_before + result.picks.sum(pick => pick.gain)
+fn Request.plan_by(self, way: Way, start: Start) -> Plan {
+  proved require @starts_from(start)
+  claim result.way == way and @keeps_promises(result) and result.total_after >= result.total_before
+  claim if way is :by_gain { @beats_each_offer(result) } by {
+    by_gain_beats_each_offer(self, result)
+  }
 
-  var is_protected = copy was_protected, picks = List<PlanPick>()
-  var spent = 0, total_after = total_before, next = first.best(way)
+  // The way has no other plan.
+  claim every other: Plan {
+    if other.way == way and @is_greedy(other) { other == result }
+  } by {
+    one_plan_each_way(self, other, result)
+  }
+
+  var is_protected = copy start.is_protected, picks = List<PlanPick>()
+  var spent = 0, total_after = start.total, next = start.choices.best(way)
   loop {
     decreases @budget - spent
     invariant is_protected == @with_picks(picks)
@@ -174,7 +165,7 @@ fn Request.plan_by(
     next = @choices(is_protected, @budget - spent).best(way)
   }
 
-  Plan { way, picks, spent, total_before, total_after }
+  Plan { way, picks, spent, total_before: start.total, total_after }
 }
 
 fn Request.choices(self, is_protected: [Bool], money: Int) -> Choices {
@@ -192,17 +183,19 @@ fn Request.choices(self, is_protected: [Bool], money: Int) -> Choices {
   Choices { offers, gains }
 }
 
-fn Choices.best(self, way: Way) -> PlanPick? {
-  proved require are_offers(@gains.size, @offers)
-  claim is_best_offer(way, @offers, @gains, result)
-
-  best_offer(way, @offers, @gains)
-}
-
 spec fn Request.is_valid(self) -> Bool {
   @budget >= 0
     and are_offers(@network.node_count, @offers)
     and is_valid_input(@network, @orders, @protected)
+}
+
+// Whether the request is one that can be planned, and this is its start.
+spec fn Request.starts_from(self, start: Start) -> Bool {
+  @is_valid()
+    and points_in(@orders) <= Int.max_value()
+    and start.is_protected == @with_picks([])
+    and start.total == @total_with([])
+    and @are_choices(start.is_protected, @budget, start.choices)
 }
 
 // For each node, whether it was protected from the start or has been picked.
@@ -286,6 +279,14 @@ spec fn Request.is_greedy(self, made: Plan) -> Bool {
     and made.spent == made.picks.sum(pick => pick.cost)
     and made.total_before == @total_with([])
     and made.total_after == @total_with(made.picks)
+}
+
+// Whether it's its way's plan, buys only new offers within the budget, and delivers their gains.
+spec fn Request.keeps_promises(self, made: Plan) -> Bool {
+  @is_greedy(made)
+    and @are_new_offers(made.picks)
+    and 0 <= made.spent <= @budget
+    and made.total_after == made.total_before + made.picks.sum(pick => pick.gain)
 }
 
 spec fn is_better(a: Plan, b: Plan) -> Bool {
