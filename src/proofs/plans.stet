@@ -125,13 +125,7 @@ pub proof fn offer_order_is_ignored(
     if plan(network, orders, measure, shuffled, budget, protected) returns b { a == b }
   }
 
-  if plan(network, orders, measure, offers, budget, protected) returns a {
-    if plan(network, orders, measure, shuffled, budget, protected) returns b {
-      still_greedy(first, second, a)
-      still_greedy(second, first, b)
-      one_plan_each_way(first, a, b)
-    }
-  }
+  shuffling_keeps_plan(network, orders, measure, offers, shuffled, budget, protected, none)
 }
 
 // Nor does it change a plan for which a way is preferred.
@@ -145,17 +139,35 @@ pub proof fn offer_order_is_ignored_with_preference(
   protected: [Int],
   way: Way,
 ) {
+  require is_permutation(offers, shuffled)
+  claim if plan(network, orders, measure, offers, budget, protected, way) returns a {
+    if plan(network, orders, measure, shuffled, budget, protected, way) returns b { a == b }
+  }
+
+  shuffling_keeps_plan(network, orders, measure, offers, shuffled, budget, protected, way)
+}
+
+proof fn shuffling_keeps_plan(
+  network: Network,
+  orders: [List<Int>],
+  measure: Measure,
+  offers: [Offer],
+  shuffled: [Offer],
+  budget: Int,
+  protected: [Int],
+  prefer: Way?,
+) {
   spec first = Request { network, orders, measure, offers, budget, protected }
   spec second = Request { ..first, offers: shuffled }
 
   require is_permutation(offers, shuffled)
 
-  claim if plan(network, orders, measure, offers, budget, protected, way) returns a {
-    if plan(network, orders, measure, shuffled, budget, protected, way) returns b { a == b }
+  claim if plan(network, orders, measure, offers, budget, protected, prefer) returns a {
+    if plan(network, orders, measure, shuffled, budget, protected, prefer) returns b { a == b }
   }
 
-  if plan(network, orders, measure, offers, budget, protected, way) returns a {
-    if plan(network, orders, measure, shuffled, budget, protected, way) returns b {
+  if plan(network, orders, measure, offers, budget, protected, prefer) returns a {
+    if plan(network, orders, measure, shuffled, budget, protected, prefer) returns b {
       still_greedy(first, second, a)
       still_greedy(second, first, b)
       one_plan_each_way(first, a, b)
