@@ -1,23 +1,14 @@
 // Runs large networks through the package. Trying each node in turn would take hours on these.
 
-import crumble { Demand, Link, Network }
+import crumble { Demand, Network }
 import random
 import ./support/checks { Mismatch, confirm }
-
-fn grid(side: Size) -> Network {
-  var links = List<Link>(), demands = List<Demand>()
-  for from in 0..side * side {
-    if from % side > 0 { links.push(Link { from, to: from - 1 }) }
-    if from >= side { links.push(Link { from, to: from - side }) }
-    demands.push(Demand { from, to: side * side - 1 - from, amount: 1 })
-  }
-
-  Network(side * side, links, demands)
-}
+import ./support/shapes { grid, star }
 
 // A square grid is known to fall apart when about 40.7% of its nodes have failed at random.
 fn check_grid() {
-  network = grid(1000)
+  demands = List.filled_by(1_000_000, from => Demand { from, to: 999_999 - from, amount: 1 })
+  network = Network(1_000_000, grid(1000), demands)
   var rng = random.new(1)
   orders = crumble.random_orders(network, 1, edit rng)
   curves = [crumble.replay(network, orders[0])]
@@ -35,7 +26,7 @@ fn check_grid() {
 // The hub fails first and touches every piece, and its gain is too large for an Int.
 fn check_star() {
   leaves = 1_000_000
-  network = Network(leaves + 1, List.filled_by(leaves, leaf => Link { from: 0, to: leaf + 1 }))
+  network = Network(leaves + 1, star(leaves + 1))
   orders = List.filled(56, crumble.hubs_first(network))
   gain = i128(56) * ((leaves + 2) * (leaves + 1) * leaves / 6)
   confirm(gain > Int.max_value(), "the size of the star")

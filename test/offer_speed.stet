@@ -5,6 +5,7 @@ import random
 import ./support/checks { confirm, keeps_pace, promptly }
 import ./support/shapes {
   Attack, Shape, Traffic, draw_demands, draw_links, draw_order, first_offers, from_first, grid,
+  star, tree,
 }
 
 // Makes a plan for one order, and confirms its time and its picks.
@@ -27,8 +28,7 @@ fn random_order(network: Network) -> List<Int> {
 }
 
 fn check_radial() {
-  links = List.filled_by(299_999, at => Link { from: at + 1, to: at / 2 })
-  network = Network(300_000, links, from_first(300_000))
+  network = Network(300_000, tree(300_000), from_first(300_000))
   plan = timed_plan("a tree", network, random_order(network), :served, first_offers(11), [7])
   confirm(
     (plan.total_before, plan.total_after) == (4_638_278_135, 5_919_938_400),
@@ -54,8 +54,7 @@ fn check_towns() {
 }
 
 fn check_hub(measure: Measure, before: Int, after_one: Int, after_two: Int) {
-  links = List.filled_by(100_000, at => Link { from: 0, to: at + 1 })
-  network = Network(100_001, links, from_first(100_001))
+  network = Network(100_001, star(100_001), from_first(100_001))
   (order, what) = (crumble.hubs_first(network), "a hub, for {measure.name}")
   alone = timed_plan(what, network, order, measure, first_offers(1), [0])
   confirm((alone.total_before, alone.total_after) == (before, after_one), "the totals of {what}")

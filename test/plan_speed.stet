@@ -1,28 +1,27 @@
 // A plan of about ten picks has to take under 30 seconds on this grid, for each measure, with or
 // without a preference.
 
-import crumble { Demand, Link, Measure, Network, Offer, Way }
+import crumble { Demand, Measure, Network, Offer, Way }
 import random
 import ./support/checks { confirm }
+import ./support/shapes { grid }
 
 const side = 50
 const node_count = side * side
 
-fn grid(edit rng: random.Rng) -> Network {
-  var links = List<Link>(), demands = List<Demand>()
-  for node in 0..node_count {
-    if node % side > 0 { links.push(Link { from: node, to: node - 1 }) }
-    if node >= side { links.push(Link { from: node, to: node - side }) }
+fn grid_with_demands(edit rng: random.Rng) -> Network {
+  var demands = List<Demand>()
+  for _ in 0..node_count {
     (from, to) = (rng.below(node_count), rng.below(node_count))
     demands.push(Demand { from, to, amount: rng.between(1, 100) })
   }
 
-  Network(node_count, links, demands)
+  Network(node_count, grid(side), demands)
 }
 
 fn main() {
   var rng = random.new(1), offers = List<Offer>()
-  network = grid(edit rng)
+  network = grid_with_demands(edit rng)
   orders = crumble.random_orders(network, 100, edit rng).map(order => copy order[..250])
   for node in 0..node_count { offers.push(Offer { node, cost: rng.between(9, 11) }) }
 

@@ -30,6 +30,16 @@ pub fn grid(side: Size, first: Int = 0) -> List<Link> {
   links
 }
 
+// Node 0 is the root, and each node has two children while there are enough.
+pub fn tree(node_count: Size) -> List<Link> {
+  List.filled_by(node_count - 1, at => Link { from: at + 1, to: at / 2 })
+}
+
+// Node 0 is the hub.
+pub fn star(node_count: Size) -> List<Link> {
+  List.filled_by(node_count - 1, at => Link { from: at + 1, to: 0 })
+}
+
 // A demand of 1 between each pair of different nodes.
 pub fn table_of_trips(node_count: Size) -> List<Demand> {
   var demands = List<Demand>()
@@ -38,6 +48,11 @@ pub fn table_of_trips(node_count: Size) -> List<Demand> {
   }
 
   demands
+}
+
+// A demand of 1 from node 0 to each of the others.
+pub fn from_first(node_count: Size) -> List<Demand> {
+  List.filled_by(node_count - 1, at => Demand { from: 0, to: at + 1, amount: 1 })
 }
 
 // Offers the nodes from 0, at a cost of 1 each.
@@ -51,8 +66,8 @@ pub fn draw_links(shape: Shape, node_count: Size, edit rng: random.Rng) -> List<
   match shape {
     :row => for from in 1..node_count { links.push(Link { from, to: from - 1 }) }
     :grid => links = grid(node_count.isqrt())
-    :tree => for from in 1..node_count { links.push(Link { from, to: (from - 1) / 2 }) }
-    :star => for from in 1..node_count { links.push(Link { from, to: 0 }) }
+    :tree => links = tree(node_count)
+    :star => links = star(node_count)
     :two_hubs => for end in 4..2 * node_count { links.push(Link { from: end / 2, to: end % 2 }) }
     :towns => for first in [1, node_count / 2] {
       links.append(grid((node_count / 2 - 1).isqrt(), first))
@@ -105,9 +120,4 @@ pub fn draw_order(attack: Attack, network: Network, edit rng: random.Rng) -> Lis
     :upward => List.filled_by(network.node_count, node => node)
     :downward => List.filled_by(network.node_count, at => network.node_count - 1 - at)
   }
-}
-
-// A demand of 1 from node 0 to each of the others.
-pub fn from_first(node_count: Size) -> List<Demand> {
-  List.filled_by(node_count - 1, at => Demand { from: 0, to: at + 1, amount: 1 })
 }
