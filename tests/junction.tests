@@ -3,15 +3,16 @@ import random
 import ../src/failures { mark, spared }
 import ../src/junction { Junction, JunctionKeeper }
 import ../src/survivors { Survivors, value_of }
-import ./model { direct_count, random_network, random_nodes }
+import ./builders { random_scenario }
+import ./model { direct_count }
 
 test "a junction that's kept gains what a direct count does, as each other node returns" (
   seed: u32,
 ) {
   var rng = random.new(seed)
   measure = each(Measure.largest, :served)
-  network = random_network(edit rng, rng.between(1, 12))
-  order = random_nodes(edit rng, network.node_count)
+  (network, orders, _) = random_scenario(edit rng, rng.between(1, 12))
+  order = orders[0]
   node = order.first() else return
   survivors = Survivors.of(network, spared(order, mark(network.node_count, [])), measure)
   var keeper = JunctionKeeper(network, survivors)

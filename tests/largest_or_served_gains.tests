@@ -1,8 +1,9 @@
-import crumble { Demand, Link, Measure, Network }
+import crumble { Link, Measure, Network }
 import random
 import ../src/failures { mark }
 import ../src/largest_or_served_gains { add_largest_or_served_gains }
-import ./model { chain, direct_total, links_of, random_network, random_nodes }
+import ./builders { chain, demands_of, links_of, random_network, random_nodes, random_scenario }
+import ./model { direct_total }
 
 fn gains_of(
   network: Network,
@@ -29,8 +30,8 @@ test "a node only gains in the largest piece when it would make a larger one" {
 }
 
 test "a node gains the demands between all the pieces that it touches, and those to itself" {
-  ends = [(0, 0, 1), (1, 0, 2), (1, 2, 4), (3, 1, 8), (4, 2, 16), (3, 4, 32), (0, 5, 64)]
-  demands = ends.map(((from, to, amount)) => Demand { from, to, amount })
+  demands =
+    demands_of([(0, 0, 1), (1, 0, 2), (1, 2, 4), (3, 1, 8), (4, 2, 16), (3, 4, 32), (0, 5, 64)])
   network = Network(6, links_of([(0, 0), (0, 1), (1, 0), (0, 2), (0, 3), (0, 4), (3, 4)]), demands)
   expect gains_of(network, [0], :served, [], [0]) == [31, 0, 0, 0, 0, 0]
 }
@@ -38,10 +39,9 @@ test "a node gains the demands between all the pieces that it touches, and those
 test "the gain of each node that's tried equals a direct count with and without it" (seed: u32) {
   var rng = random.new(seed)
   measure = each(Measure.largest, :served)
-  network = random_network(edit rng, rng.below(10))
-  order = random_nodes(edit rng, network.node_count)
+  (network, orders, protected) = random_scenario(edit rng, rng.below(10))
+  order = orders[0]
   nodes = random_nodes(edit rng, network.node_count)
-  protected = copy random_nodes(edit rng, network.node_count).first_items(rng.below(3))
   without = direct_total(network, [order], measure, protected)
   for node, gain in gains_of(network, order, measure, protected, nodes) {
     tried = if nodes.has(node) { protected + [node] } else { protected }
@@ -53,8 +53,8 @@ test "the gain of each node that's tried equals a direct count with and without 
 test "in larger networks, every node's gain equals a replay with and without it" {
   var rng = random.new(each(0..10))
   measure = each(Measure.largest, :served)
-  network = random_network(edit rng, 80)
-  order = random_nodes(edit rng, 80)
+  (network, orders, _) = random_scenario(edit rng, 80)
+  order = orders[0]
   without = crumble.total(network, [order], measure)
   for node, gain in gains_of(network, order, measure, [], List.filled_by(80, node => node)) {
     expect gain == crumble.total(network, [order], measure, [node]) - without

@@ -1,6 +1,7 @@
 import crumble { Network, hubs_first, order_by, random_orders }
 import random
-import ./model { chain, direct_degree, direct_ranking, links_of, random_network }
+import ./builders { chain, links_of, random_network }
+import ./model { direct_degree, direct_ranking }
 
 test "a seed repeats its orders" (seed: u32) {
   var first = random.new(seed), second = random.new(seed)

@@ -2,7 +2,8 @@ import crumble { Network, replay }
 import random
 import ../src/failures { mark }
 import ../src/pair_gains { add_pair_gains }
-import ./model { chain, direct_total, random_network, random_nodes }
+import ./builders { chain, random_scenario }
+import ./model { direct_total }
 
 fn gains_of(network: Network, order: [Int], protected: [Int]) -> List<i128> {
   var gains = List.filled(network.node_count, i128(0))
@@ -17,9 +18,8 @@ test "a node gains the pairs that it would join, in each step that it's down" {
 
 test "every node's gain equals a direct count with and without it" (seed: u32) {
   var rng = random.new(seed)
-  network = random_network(edit rng, rng.below(10))
-  order = random_nodes(edit rng, network.node_count)
-  protected = copy random_nodes(edit rng, network.node_count).first_items(rng.below(3))
+  (network, orders, protected) = random_scenario(edit rng, rng.below(10))
+  order = orders[0]
   without = direct_total(network, [order], :pairs, protected)
   for node, gain in gains_of(network, order, protected) {
     expect gain == direct_total(network, [order], :pairs, protected + [node]) - without
@@ -29,8 +29,8 @@ test "every node's gain equals a direct count with and without it" (seed: u32) {
 // Small networks seldom have two large pieces that take turns at being a node's anchor.
 test "in larger networks, every node's gain equals a replay with and without it" {
   var rng = random.new(each(0..20))
-  network = random_network(edit rng, 120)
-  order = random_nodes(edit rng, 120)
+  (network, orders, _) = random_scenario(edit rng, 120)
+  order = orders[0]
   without = replay(network, order).points.sum(point => point.pairs)
   for node, gain in gains_of(network, order, []) {
     expect gain == replay(network, order, [node]).points.sum(point => point.pairs) - without

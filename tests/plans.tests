@@ -2,7 +2,8 @@ import crumble {
   Demand, Link, Measure, Network, Offer, Plan, PlanPick, Problem, Way, plan, protect, total,
 }
 import random
-import ./model { chain, direct_plan, direct_total, random_network, random_nodes, ring }
+import ./builders { chain, random_nodes, random_scenario, ring }
+import ./model { direct_plan, direct_total }
 
 fn offers_of(costs: [(Int, Int)]) -> List<Offer> {
   costs.map(((node, cost)) => Offer { node, cost })
@@ -270,11 +271,10 @@ test "a preference for by value gives way only if one offer gains strictly more"
 
 // Costs are few and small, so that ties are common, and so are offers that no longer fit.
 test "a plan is the better of the two that direct counts give, or the preferred one" (seed: u32) {
-  var rng = random.new(seed), orders = List<List<Int>>()
+  var rng = random.new(seed)
   measure = each(Measure.all)
-  network = random_network(edit rng, rng.between(1, 7))
-  for _ in 0..rng.between(1, 3) { orders.push(random_nodes(edit rng, network.node_count)) }
-  protected = copy random_nodes(edit rng, network.node_count).first_items(rng.below(2))
+  (network, orders, protected) =
+    random_scenario(edit rng, rng.between(1, 7), order_count: rng.between(1, 3), most_protected: 1)
   var offers = List<Offer>()
   for node in random_nodes(edit rng, network.node_count) {
     offers.push(Offer { node, cost: rng.between(1, 5) })

@@ -3,7 +3,7 @@ import crumble {
   total_pairs,
 }
 import random
-import ./model { chain }
+import ./builders { chain }
 
 // Of these, only 0 to 3 are nodes of a chain of four.
 type Node = Int where -1 <= it <= 4

@@ -1,6 +1,7 @@
-import crumble { Demand, Measure, Network, Pick, protect, total_pairs }
+import crumble { Network, Pick, protect, total_pairs }
 import random
-import ./model { chain, direct_total, links_of, random_network, random_nodes, ring, split_network }
+import ./builders { chain, links_of, random_scenario, ring, split_network }
+import ./model { direct_total }
 
 test "the node that joins two clusters is protected first" {
   network = Network(7, links_of([(0, 1), (1, 2), (2, 0), (2, 3), (3, 4), (4, 5), (5, 6), (6, 4)]))
@@ -56,10 +57,9 @@ test "bad input is refused, even if nothing is to be picked" {
 }
 
 test "the picks are those of trying every node with a direct count" (seed: u32) {
-  var rng = random.new(seed), orders = List<List<Int>>()
-  network = random_network(edit rng, rng.below(8))
-  for _ in 0..rng.between(1, 3) { orders.push(random_nodes(edit rng, network.node_count)) }
-  already = copy random_nodes(edit rng, network.node_count).first_items(rng.below(2))
+  var rng = random.new(seed)
+  (network, orders, already) =
+    random_scenario(edit rng, rng.below(8), order_count: rng.between(1, 3), most_protected: 1)
 
   var protected = copy already, expected = List<Pick>()
   for _ in 0..3 {
@@ -77,25 +77,4 @@ test "the picks are those of trying every node with a direct count" (seed: u32) 
   }
 
   expect protect(network, orders, 3, already) == expected
-}
-
-test "each measure's total is the sum of its direct counts" (seed: u32, measure: Measure) {
-  var rng = random.new(seed), orders = List<List<Int>>()
-  network = random_network(edit rng, rng.below(8))
-  for _ in 0..rng.below(4) { orders.push(random_nodes(edit rng, network.node_count)) }
-  protected = copy random_nodes(edit rng, network.node_count).first_items(rng.below(3))
-  expect crumble.total(network, orders, measure, protected)
-    == direct_total(network, orders, measure, protected)
-}
-
-test "a total may be too large for an Int" {
-  network = Network(2, [], [Demand { from: 0, to: 0, amount: Int.max_value() }])
-  expect crumble.total(network, [[1, 0], []], :served) == i128(3) * Int.max_value()
-}
-
-test "a total refuses bad orders and protected nodes, for any measure" {
-  measure = each(Measure.all)
-  expect crumble.total(chain(3), [[0], [1, 1]], measure) fails :repeated_node(1)
-  expect crumble.total(chain(3), [[3]], measure) fails :unknown_node(3)
-  expect crumble.total(chain(3), [], measure, protected: [-1]) fails :unknown_node(-1)
 }

@@ -1,6 +1,7 @@
 import crumble { Demand, Measure, Network, Point, replay, total }
 import random
-import ./model { chain, direct_count, links_of, random_network, random_nodes, split_network }
+import ./builders { chain, links_of, random_scenario, split_network }
+import ./model { direct_count }
 
 test "a chain breaks in the middle, and then wears away" {
   demands = [Demand { from: 0, to: 4, amount: 100 }, Demand { from: 4, to: 3, amount: 7 }]
@@ -55,9 +56,8 @@ test "a bad order or protected node is refused" {
 
 test "every point equals a direct count, and pairs never increase" (seed: u32) {
   var rng = random.new(seed)
-  network = random_network(edit rng, rng.below(15))
-  order = random_nodes(edit rng, network.node_count)
-  protected = copy random_nodes(edit rng, network.node_count).first_items(rng.below(3))
+  (network, orders, protected) = random_scenario(edit rng, rng.below(15))
+  order = orders[0]
   points = replay(network, order, protected).points
 
   expect points.size == order.size + 1
@@ -72,9 +72,8 @@ test "no measure rises as nodes fail, or falls when another node is protected" (
   measure: Measure,
 ) {
   var rng = random.new(seed)
-  network = random_network(edit rng, rng.between(1, 30))
-  order = random_nodes(edit rng, network.node_count)
-  protected = copy random_nodes(edit rng, network.node_count).first_items(rng.below(3))
+  (network, orders, protected) = random_scenario(edit rng, rng.between(1, 30))
+  order = orders[0]
   fewer = replay(network, order, protected)
   more = replay(network, order, protected + [rng.below(network.node_count)])
 

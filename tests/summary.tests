@@ -2,9 +2,8 @@ import crumble {
   Curve, Demand, Drop, Measure, Network, Spread, random_orders, replay, sharpest_drop, summarize,
 }
 import random
-import ./model {
-  chain, direct_drop, direct_summary, direct_values, random_network, random_nodes, split_network,
-}
+import ./builders { chain, random_network, random_scenario, split_network }
+import ./model { direct_drop, direct_summary, direct_values }
 
 test "a summary of two ways for a chain to fail" {
   // Their pairs are 10 6 3 1 0 0, and 10 6 1 0 0 0.
@@ -36,9 +35,8 @@ test "an earlier curve wins a tie, even if its step is later" {
 }
 
 test "the sharpest drop is the first of the largest losses" (seed: u32, measure: Measure) {
-  var rng = random.new(seed), orders = List<List<Int>>()
-  network = random_network(edit rng, rng.below(8))
-  for _ in 0..rng.below(5) { orders.push(random_nodes(edit rng, network.node_count)) }
+  var rng = random.new(seed)
+  (network, orders, _) = random_scenario(edit rng, rng.below(8), order_count: rng.below(5))
   expect sharpest_drop(orders.map(order => replay(network, order)), measure)
     == direct_drop(orders.map(order => direct_values(network, order, measure)))
 }

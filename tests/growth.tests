@@ -1,3 +1,6 @@
+import ../src/growth { Growth }
+import ../src/pieces { Pieces }
+
 type Node = Int where 0 <= it < 8
 type Event = step | join(Node, Node)
 
