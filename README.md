@@ -1,112 +1,108 @@
 # crumble
-Shows whether a network degrades gently or collapses all at once. Give it a graph and some orders in which nodes fail, and it measures the largest piece, the connected pairs and the demand that's still served after every failure. It summarizes those curves, finds the sharpest drop, and picks a few nodes to reinforce so that the most pairs stay connected. It also plans reinforcements within a budget, for the measure that you choose.
+This package shows whether a network, such as a road system or a power grid, degrades gently or collapses all at once. You give it a graph and some orders in which its nodes fail. It tells you how much stays connected after each failure, and which nodes are best to reinforce.
 
-## Using it
-Add it to your project with `stet add PATH/TO/crumble local/crumble`.
+## Getting started
+In your own project, run `stet add PATH/TO/crumble local/crumble`. Then save this as src/main.stet, and run it with `stet run src/main.stet`.
 
 ```stet
-import local/crumble { Demand, Link, Network, Offer }
-import random
+import local/crumble { Link, Network }
 
 fn main() {
-  // Two triangles, with node 3 between them.
-  ends = [(0, 1), (1, 2), (2, 0), (2, 3), (3, 4), (4, 5), (5, 6), (6, 4)]
-  links = ends.map(((from, to)) => Link { from, to })
-  network = Network(7, links, [Demand { from: 0, to: 6, amount: 40 }])
-
-  // Node 5 fails, and then node 3.
-  for point in crumble.replay(network, [5, 3]).points {
-    Console.print("largest {point.largest}, pairs {point.pairs}, served {point.served}")
+  // Five nodes are linked in a row. Node 2 fails, and then node 0.
+  network = Network(5, List.filled_by(4, from => Link { from, to: from + 1 }))
+  for point in crumble.replay(network, [2, 0]).points {
+    Console.print("connected pairs: {point.pairs}, largest piece: {point.largest}")
   }
-
-  var rng = random.new(1)
-  orders = crumble.random_orders(network, 1000, edit rng)
-  summary = crumble.summarize(orders.map(order => crumble.replay(network, order)), :pairs)
-  if summary.sharpest_drop is some(drop) {
-    Console.print("at worst, node {orders[drop.curve][drop.step - 1]} costs {drop.loss} pairs")
-  }
-
-  for pick in crumble.protect(network, orders, 2) {
-    Console.print("protect node {pick.node}, to gain {pick.gain}")
-  }
-
-  // There's 10 to spend on keeping the demand served, and only these nodes can be reinforced.
-  costs = [(0, 4), (2, 3), (3, 8), (4, 3), (6, 5)]
-  offers = costs.map(((node, cost)) => Offer { node, cost })
-  plan = crumble.plan(network, orders, :served, offers, 10)
-  for pick in plan.picks {
-    Console.print("pay {pick.cost} for node {pick.node}, to gain {pick.gain}")
-  }
-
-  Console.print("{plan.spent} spent takes the total from {plan.total_before} to {plan.total_after}")
-
-  // This funder wants the biggest improvements first, even if that gains less in all.
-  biggest = crumble.plan(network, orders, :served, offers, 10, prefer: :by_gain)
-  nodes = biggest.picks.map(pick => pick.node)
-  Console.print("{biggest.way.name} picks {nodes}, for a total of {biggest.total_after}")
 }
 ```
 ```text
-largest 7, pairs 21, served 40
-largest 6, pairs 15, served 40
-largest 3, pairs 4, served 0
-at worst, node 3 costs 15 pairs
-protect node 2, to gain 9280
-protect node 3, to gain 13844
-pay 3 for node 2, to gain 12000
-pay 3 for node 4, to gain 16040
-pay 4 for node 0, to gain 28040
-10 spent takes the total from 53280 to 109360
-by_gain picks [2, 6], for a total of 82840
+connected pairs: 10, largest piece: 5
+connected pairs: 2, largest piece: 2
+connected pairs: 1, largest piece: 2
 ```
 
-demo/main.stet is a longer example, which charts how three towns in a valley fall apart, and plans how to spend a budget on them.
+To find the best node to reinforce, add these lines to `main`. They print `protect node 2, to gain 13`.
+
+```stet
+  for pick in crumble.protect(network, [[2, 0]], 1) {
+    Console.print("protect node {pick.node}, to gain {pick.gain}")
+  }
+```
+
+For a longer example, run `stet run demo/main.stet` in this folder. It charts how three towns fall apart under random failures, and plans how to spend a budget on them.
+
+## The calls
+There are three *measures*. `:largest` counts the nodes in the largest connected piece, `:pairs` counts the pairs of nodes that can reach each other, and `:served` adds up the demands whose two ends are up and connected. A measure's *total* is its sum over every point of every order, so a longer order weighs more. A node's *gain* is what protecting it adds to that total.
 
 | Call | What it does |
 |-|-|
-| `Network(node_count, links, demands = [])` | Checks a graph whose nodes are numbered from 0. Links go both ways. A demand is served in full while its two ends are up and connected. |
+| `Network(node_count, links, demands = [])` | Checks a graph whose nodes are numbered from 0. Links go both ways, and have no capacity. |
 | `network.neighbor_count(node)` | Counts the other nodes that a node is linked to. |
 | `random_orders(network, count, edit rng)` | Shuffles the nodes, `count` times. |
-| `order_by(network, numbers)` | Makes an order from your own number for each node, such as a random draw or an expected life. The lowest fails first. |
-| `hubs_first(network)` | Makes the order of an attack on the nodes with the most neighbors. |
-| `replay(network, order, protected = [])` | Returns a curve, whose `points[k]` is the state after the first `k` steps. An order may leave nodes out. A protected node's step passes with no change. |
+| `order_by(network, numbers)` | Makes an order from your own number for each node. The lowest fails first. |
+| `hubs_first(network)` | Makes an order in which the nodes with the most neighbors fail first. |
+| `replay(network, order, protected = [])` | Returns a curve, whose `points[k]` is the state after `k` steps. An order may leave nodes out. A protected node's step changes nothing. |
 | `curve.value(step, measure)` | Reads one measure of one point. |
-| `summarize(curves, measure)` | For `:largest`, `:pairs` or `:served`, returns the lowest, mean and highest value at each point, the mean share that's kept, the step by which half is gone, and the sharpest drop. |
+| `summarize(curves, measure)` | Returns the lowest, mean and highest value at each point, the share kept, the half-life and the sharpest drop. |
 | `sharpest_drop(curves, measure)` | Returns the one step, in any of the curves, that loses the most. |
-| `total(network, orders, measure, protected = [])` | Adds up a measure at every point of every order. |
-| `total_pairs(network, orders, protected = [])` | Is `total` for `:pairs`. |
-| `protect(network, orders, count, protected = [])` | Picks up to `count` more nodes, one at a time. Each is the one that raises `total_pairs` most, and that rise is its `gain`. |
-| `plan(network, orders, measure, offers, budget, protected = [], prefer = none)` | Spends up to `budget` on offered nodes, to raise the measure's `total`. `prefer` may be `:by_value` or `:by_gain`. Returns the `way` that it chose them, the `picks` in order with each one's `node`, `cost` and `gain`, the amount `spent`, and `total_before` and `total_after`. |
+| `total(network, orders, measure, protected = [])` | Returns a measure's total. |
+| `total_pairs(network, orders, protected = [])` | Returns the total for `:pairs`. |
+| `protect(network, orders, count, protected = [])` | Picks up to `count` more nodes, each with the largest gain in pairs. |
+| `plan(network, orders, measure, offers, budget, protected = [], prefer = none)` | Spends up to `budget` on offers, such as `Offer { node: 2, cost: 3 }`. Returns its `way`, `picks`, `spent`, `total_before` and `total_after`. |
 
-Bad input, such as an unknown node, one that fails twice or is offered twice, a cost below 1 or a negative count or budget, fails with a `Problem` that says what's wrong.
+Bad input, such as an unknown node or one that fails twice, fails with a `Problem` that says what's wrong.
 
-`plan` has two ways to make a plan, one pick at a time, from the offers that gain more than 0 and fit the money left. `:by_value` takes the largest gain per unit of cost, and a tie goes to the larger gain. `:by_gain` takes the largest gain, and a tie goes to the lower cost. Any tie that's left goes to the lower node. With no preference, you get the plan that gains more, or else the cheaper, or else the one by value. It may be empty. Nodes that are protected already cost nothing, and are never picked.
+`protect` and `plan` are greedy. Each pick is the best next one, but another set may do better, as when two nodes only help together. They only know the orders that you give them, so replay fresh ones to judge the picks.
 
-With `prefer`, you get that way's plan, even if it's empty, or the other gains more, costs less or ties. **There's one exception, so read the plan's `way`.** No plan gains less than a single offer that you could afford, and where the one by value would, you get the one by gain. Say that one node gains 2 for a cost of 1, another gains 100 for 100, and the budget is 100. By value would buy the first and have too little left for the second, so you get the second, by gain. A preference for `:by_gain` is always followed.
+### How a plan is chosen
+There are two ways to make a plan, one pick at a time, from the offers that gain something and fit the money left.
+- `:by_value` takes the largest gain per unit of cost, then the larger gain, and then the lower node.
+- `:by_gain` takes the largest gain, then the lower cost, and then the lower node.
 
-`protect` and `plan` are greedy. Each pick is the best next one, but some other set of that size, or within the budget, may do better. For example, they miss two nodes that only help together. They also only know the orders that you give them, so to judge the picks, replay fresh ones.
+You get the plan that gains more, or else the cheaper, or else the one by value. If you pass a way as `prefer`, you get its plan even if that's empty or the other is better.
 
-## Speed
-A curve comes from one backward replay, in which pieces merge as nodes return. Each pick takes one more replay of each order, which finds the gains of all the nodes together. These times are for one order on one core, for a grid or a random graph with two links and one demand for each node.
+**There's one exception, so read the plan's `way`.** If the plan by value would gain less than a single offer that you could afford, you get the plan by gain. That happens with a budget of 100, if one node gains 2 for a cost of 1 and another gains 100 for 100.
 
-| Nodes | A curve | A pick |
+## What's proved
+These hold for every input. "Connected" means that there's a route along links through nodes that are up, as src/direct_count.stet defines it.
+
+- **Curves.** Every point equals a direct count after those failures, and a total is the sum of those counts. No measure rises as more nodes fail, or falls when more are protected.
+- **Picks.** Each pick of `protect` has the largest gain given the picks before it, and a tie goes to the lower node. It only stops short when no node would gain anything.
+- **Plans.** A plan is made and chosen as described above, with exact comparisons, and only ends when no offer that fits would gain anything. It stays within the budget, buys only what you offered at the cost that you gave, and gains at least as much as any single offer that you could afford. The order of the offers never changes it, and neither that order nor a preference changes whether it's refused.
+- **Gains.** The gains, totals and amount spent that you're told are the true ones. No node is picked twice, or if it's protected already.
+- **Orders.** An order that the package makes has every node exactly once, and `random_orders` makes as many as you ask for. The other two are ranked as the table says, and a tie goes to the lower node.
+- **Summaries.** The lowest and highest values are those of the curves. No step loses more than the sharpest drop, and every earlier one loses less. The half-life is the first step at which the exact mean is at most half of its start. Means and the share kept are divided from exact totals. Where those are below 2^63, rounding never puts a mean outside its lowest and highest, or the share outside 0 to 1.
+- **Input.** Each call that can fail accepts all valid input, and refuses the rest. Every call ends, and no sum overflows.
+
+The proofs rely on what Stet's own libraries claim, as for sorting and shuffling. They leave three ways for a call to stop your program.
+- `Curve.value` and `Network.neighbor_count` panic if the step or the node doesn't exist.
+- A call panics if it would add up 2^63 points or more, which no machine has room for. That's the one `panic` that `stet add` reports.
+- Valid input can be too large for [memory](#memory).
+
+## What's only tested
+- A mean and the share kept stay in range with totals of 2^63 or more, and the share is exactly 1 if nothing is lost.
+- Random orders are equally likely, and a seed repeats them.
+- A refusal gives the right `Problem` and message, whatever the preference or the order of the offers.
+- The answers agree with a slow, plain model, which checks the definitions that the proofs use.
+- Curves and picks are practical on a million nodes, and a plan on the grid of 50 by 50 below takes under 30 s.
+- Demands don't slow the other two measures. The test allows twice the time, on networks of ten shapes.
+- A plan for the largest piece or demand keeps pace with calling `total` for each offer at each pick of each way. The test allows five times as long, on the same shapes.
+
+## Large networks
+You can skip the rest unless a call is slow or your input is very large. These figures were measured by hand, on one core, and no test runs the slow cases.
+
+### Usual times
+These are for one order, on a grid or a random graph with two links and one demand for each node.
+
+| Nodes | A curve | A pick of `protect` |
 |-:|-:|-:|
 | 10,000 | 4 ms | 10 ms |
 | 100,000 | 40 ms | 0.2 s |
 | 1,000,000 | 1 s | 3 s |
 
-Once a network is built, its demands only take time in a curve, and in a total or a plan for demand. So one network can serve for all three measures. With a demand between every pair on a grid of 50 by 50, and 1,000 random orders cut to 250 failures, ten picks take 2 s and a plan for pairs takes 3 s, just as they do with no demands.
+Take a grid of 50 by 50 with 2,500 demands, every node on offer and 100 random orders cut to 250 failures. A plan of ten picks takes 0.3 s for pairs, 4 s for the largest piece and 5 s for demand, or about half of that with a preference that's followed. With 11 offers and one whole order, a plan of one pick on a grid of a million nodes takes up to 2.5 s.
 
-A plan replays each order once for each pick of each of its two ways, which share the replay for their first. With a preference it makes just that way's plan, unless `:by_value` has to give way. On a grid of 50 by 50 with 2,500 demands, every node on offer and 100 random orders cut to 250 failures, a plan of ten picks takes 0.3 s for pairs, 4 s for the largest piece and 5 s for demand, or about half of that with a preference that's followed.
-
-On a network of any shape, a plan for the largest piece or demand takes at most a few times as long as calling `total` for each offer at each pick of each way, and usually less. So with few offers, it's quick wherever a total is. These times are for one order.
-
-| Network | Order | Offers | Picks | Largest piece | Demand |
-|-|-|-:|-:|-:|-:|
-| A hub with 100,000 customers | `hubs_first` | 1 | 1 | 20 ms | 20 ms |
-| The same | `hubs_first` | 100 | 2 | 1 s | 1.5 s |
-| A tree of 300,000 nodes, fed from its root | Random | 11 | 1 | | 0.5 s |
-| A grid of 1,000 by 1,000 | Random | 11 | 1 | 1.5 s | 2.5 s |
+Once a network is built, its demands only take time in a curve, and in a total or a plan for demand.
 
 ### Slow cases
 Five kinds of input can take minutes. A quicker machine may take half of these times.
@@ -138,7 +134,7 @@ Five kinds of input can take minutes. A quicker machine may take half of these t
 
 **Many short orders.** Each order costs a pass over the whole network, however few nodes it has. Trying each of 10,000 nodes as an order of its own takes 6 s for the curves, and 5 s for a pick.
 
-## Memory
+### Memory
 The limits on counts allow far more than most machines can hold, and running out of memory ends your program. So check a count that comes from outside before you pass it in. These figures are rough peaks, and include your own lists of links and demands.
 
 | Each | Takes about |
@@ -149,56 +145,3 @@ The limits on counts allow far more than most machines can hold, and running out
 | Step of an order | 8 bytes, and 24 more for each curve that you keep |
 
 So allow 0.7 GB for a plan on a million nodes with two million links, a million demands and one whole order. A table of trips between 2,500 nodes has 3 million demands, so allow 0.5 GB. An order from `random_orders` has a step for every node, so 1,000 of them for a million nodes take 8 GB.
-
-## What's proved
-"Connected" means that there's a route along links through nodes that are up. src/direct_count.stet has the definitions.
-
-Curves:
-- Every point on a curve equals a direct count after those failures, of the largest piece, the connected pairs and the demand served.
-- None of those three ever increases as more nodes fail, and protecting more nodes never lowers any of them at any point.
-
-Protection:
-- Each pick of `protect` has the largest gain in pairs over your orders, given the picks before it, and a tie goes to the lower node. The gain that's reported is the true one, and the picks together deliver the sum of their gains.
-- It never picks a node twice, or one that's protected already. It only stops short when no node would gain any pairs.
-- `total` and `total_pairs` are the sums of the direct counts.
-
-Plans, for each of the three measures:
-- A plan never costs more than your budget. It only picks nodes that you offered, at their costs, and none twice or protected already.
-- Each pick is the best by the plan's way, with exact comparisons and the ties above, given the picks before it. A plan only ends when no offer that fits would gain anything.
-- Each gain is the true one, `spent` is the sum of the costs, and both totals equal direct counts.
-- With no preference, the other way's plan doesn't gain more, or as much for less. If it gains and costs the same, you get the one by value.
-- If you prefer by gain, you get that plan. If you prefer by value, you get that plan unless a single offer within the budget gains more than it, and then you get the one by gain. An empty plan names the way that you preferred.
-- With or without a preference, a plan gains at least as much as any single offer within the budget.
-- The order of the offers never changes a plan. Neither that order nor a preference changes whether it's refused.
-
-Orders:
-- Each order from `random_orders`, `order_by` or `hubs_first` has every node exactly once, and `random_orders` makes as many as you ask for.
-- `order_by` goes from the lowest number up, and `hubs_first` from the most distinct neighbors down. In both, a tie goes to the lower node.
-
-Summaries:
-- The sharpest drop is a step of one of the curves, no step loses more, and every earlier one loses less. There's none only if no step loses anything.
-- At each point, the lowest and highest values are those of the curves there.
-- The half-life is the first step at which the exact mean is at most half of what it started at. There's none only if it never falls that far, or started at 0.
-- Each mean and the share kept come from exact totals, which are only rounded to divide them as F64s. The share is missing only if the measure starts at 0.
-- Despite that rounding, a mean stays between the lowest and highest values, as F64s, and the share kept stays from 0 to 1. This is proved where the totals that are divided are below 2^63.
-
-Input:
-- `Network`, `random_orders`, `order_by`, `replay`, `summarize`, `total`, `total_pairs`, `protect` and `plan` accept all valid input, and refuse the rest.
-- Every call ends, and no sum overflows. Nothing panics, apart from the two cases below.
-
-### Where the proofs stop
-- `Curve.value` and `Network.neighbor_count` panic if you ask for a step or a node that doesn't exist.
-- `summarize`, `total`, `total_pairs`, `protect` and `plan` panic if their curves would have 2^63 points or more in all, which no machine has room for. That's the one call of `panic` that `stet add` reports, and it's proved that no smaller input reaches it.
-- Valid input can still be too large for memory, as a network of 2^32 nodes usually is. That ends your program, and gives no `Problem`. See [Memory](#memory).
-- Nothing is proved about how long a call takes.
-- The proofs rely on what Stet's own libraries claim, as for sorting and shuffling.
-
-### What's only tested
-- That a mean and the share kept stay in range with totals of 2^63 or more, and that the share is exactly 1 if nothing is lost.
-- That random orders are equally likely, and that a seed repeats them.
-- Which `Problem` is given, that neither the order of the offers nor a preference changes it, and its message.
-- That large networks are practical: test/large.stet runs two with a million nodes, but makes no plan for them, and test/plan_speed.stet gives each plan on the grid of 50 by 50 a limit of 30 s. No test runs the slow cases. The times and sizes above were measured by hand.
-- That demands don't slow the other two measures. test/demand_speed.stet allows twice the time with them as without, on drawn networks of ten shapes, and 10 s for each call with a full table of trips.
-- That a plan for the largest piece or demand keeps pace with totals. test/offer_speed.stet allows five times as long on drawn networks of those shapes, and 10 s for each plan on a large tree, hub, grid and pair of towns.
-
-The tests also compare curves, totals, picks, plans, ranked orders and summaries with a slow, plain model, which checks the definitions that the proofs are written in.
