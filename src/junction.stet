@@ -8,9 +8,7 @@ import ./direct_count {
 }
 import ./network { Link, Network, is_linked }
 import ./pieces { Pieces, keeps_numbers, piece_size }
-import ./proofs/groups {
-  borders, group_gains_piece, group_size, is_apart, joined_to, return_joins_group, with_piece,
-}
+import ./proofs/groups { borders, group_size, is_apart, joined_to, return_joins_group, with_piece }
 import ./proofs/routes { are_true_pieces, pieces_decide }
 import ./survivors {
   Survivors, counts_are_direct, demand_between, demand_into, demand_to_self, own_demand,
@@ -187,23 +185,14 @@ fn is_before(pieces: Set<Int>, piece: Int, at: Int) -> Bool {
 
 // Adds a piece, unless it's here already.
 fn Junction.join(edit self, network: Network, survivors: Survivors, piece: Int) {
-  spec piece_of = survivors.pieces.piece_of
-
   proved require @adds_up(network, survivors), 0 <= piece < network.node_count
   claim @adds_up(network, survivors) and @node == old @node
   claim every other: Int {
     @touched.has(other) == (other == piece or (old @touched).has(other))
   }
 
-  spec was = @group(piece_of)
-  if not @touched.add(piece) {
-    prove @group(piece_of) == was
-    return
-  }
-
-  prove nodes_where(piece_of, other => other != piece and @touched.has(other)) == was
+  if not @touched.add(piece) { return }
   @tally.add(network, survivors, piece, other => other != piece and @touched.has(other))
-  prove @group(piece_of) == with_piece(piece_of, was, piece, true)
 }
 
 // Counts one more piece, and visits only its members to do so.
@@ -224,7 +213,6 @@ fn Tally.add(
   claim @counts(network, survivors, now) and @to_self() == (old self).to_self()
 
   pieces = survivors.pieces
-  proof group_gains_piece(piece_of, was, now, piece)
   proof demand_gains_piece(network, pieces, was, now, piece, is_counted)
   proof demand_across_fits(network, piece_of, now)
   match edit self {

@@ -105,7 +105,6 @@ fn try_returns(
   }
 
   for node in down {
-    invariant keeper.is_exact(network) and identical(keeper.survivors, old keeper.survivors)
     invariant every v in 0..gains.size {
       is_done = down.has(v) and not _rest.has(v)
       gains[v] == (old gains)[v] + if is_done { gain_now(network, is_up, measure, v) } else { 0 }

@@ -41,8 +41,10 @@ pub fn add_pair_gains(
   for step, node in reverse order {
     invariant is_up == up_after(order[..step], is_protected) and gains.size == n
 
-    // The prover can find these two, but only by a long search.
+    // The prover can find this, but only by a long search.
     invariant prospects.growth.time == order.size - step
+
+    // The same goes for this: a node's entry in the list doesn't change while it's down.
     invariant every v in 0..n { is_up[v] or gains[v] == (old gains)[v] }
 
     // The pieces are the network's, and each node that's down touches just those that it borders.

@@ -33,7 +33,6 @@ fn trace_curve(network: Network, order: [Int], is_protected: [Bool]) -> Curve {
   var points = List.filled(order.size + 1, Point { largest: 0, pairs: 0, served: 0 })
   spec var done = order.size + 1
   replay_backward(network, order, :served, is_protected, (step, survivors) => {
-    invariant points.size == order.size + 1 and 0 <= done <= order.size + 1
     invariant every later in done..=order.size {
       is_direct_count(network, up_after(order[..later], is_protected), points[later])
     }
@@ -60,7 +59,6 @@ fn replay_backward(
   proved require is_order(network.node_count, order), is_protected.size == network.node_count
 
   var survivors = Survivors.of(network, spared(order, is_protected), measure)
-  prove survivors.is_up == up_after(order, is_protected)
   visit(order.size, survivors)
   for step, node in reverse order {
     invariant survivors.is_exact(network)

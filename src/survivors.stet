@@ -91,7 +91,6 @@ pub fn Survivors.restore(edit self, network: Network, node: Int) {
   proof return_holds_together(network.links, was_up, @is_up, @pieces.piece_of, node)
   proof demand_after_return(network, was_up, @is_up, @pieces.piece_of, node)
   proof largest_after_return(network, was_up, @is_up, @pieces, node, @largest)
-  proof served_fits(network, was_up, @pieces.piece_of)
   proof served_fits(network, @is_up, @pieces.piece_of)
   @largest = max(@largest, 1)
   if edit @served is some(served) { served += own_demand(network, node) }

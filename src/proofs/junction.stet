@@ -352,14 +352,8 @@ proof fn junction_after_return(
   claim meets or every piece in other.touched { not mine.touched.has(piece) }
   claim 0 <= demand_apart(network, later, group) <= Int.max_value()
 
-  down_is_alone(network, was, other.node)
   junctions_meet(network, was, mine, other)
   pieces_after_return(network, was, now, other)
   borders_after_other_returns(network, was.is_up, earlier, later, mine.node, other.node, joined)
-  prove every x, is_joined in joined {
-    if is_joined { group[x] == meets }
-  }
-
   demand_after_joining(network, earlier, later, joined, group, meets)
-  demand_across_fits(network, later, group)
 }
