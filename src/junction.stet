@@ -43,6 +43,7 @@ pub fn Junction.new(network: Network, survivors: Survivors, node: Int) -> Juncti
     (own, Tally.size(pieces.size_of(own)))
   }
 
+  // `effort_to_make` relies on that piece being the first in the set.
   var touched = Set<Int>()
   touched.add(first)
   var junction = Junction { node, touched, tally }
@@ -61,7 +62,7 @@ pub fn Junction.new(network: Network, survivors: Survivors, node: Int) -> Juncti
       if survivors.is_up.get(other) == true { junction.touched.has(piece_of[other]) }
     }
 
-    // Most neighbors are often in the largest piece, and comparing is quicker than a lookup.
+    // Neighbors are often in the first piece, and comparing is quicker than a lookup.
     piece = pieces.piece_of[neighbor]
     if survivors.is_up[neighbor] and piece != first { junction.join(network, survivors, piece) }
   }

@@ -33,6 +33,7 @@ fn trace_curve(network: Network, order: [Int], is_protected: [Bool]) -> Curve {
   var points = List.filled(order.size + 1, Point { largest: 0, pairs: 0, served: 0 })
   spec var done = order.size + 1
   replay_backward(network, order, :served, is_protected, (step, survivors) => {
+    // The points from `done` on have been filled in.
     invariant every later in done..=order.size {
       is_direct_count(network, up_after(order[..later], is_protected), points[later])
     }
