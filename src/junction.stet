@@ -44,9 +44,8 @@ pub fn Junction.new(network: Network, survivors: Survivors, node: Int) -> Juncti
   }
 
   // `effort_to_make` relies on that piece being the first in the set.
-  var touched = Set<Int>()
-  touched.add(first)
-  var junction = Junction { node, touched, tally }
+  var junction = Junction { node, touched: Set<Int>(), tally }
+  junction.touched.add(first)
   proof one_piece_counts(network, piece_of, junction.group(piece_of), first)
   if own != first { junction.join(network, survivors, own) }
   for at, neighbor in network.neighbors[node] {

@@ -10,7 +10,7 @@ part of junction
 
 // An effort is a guess at time, in visits to a node, a link or a demand. Listing a piece takes
 // about as long as this many.
-const effort_per_piece = 4.0
+const effort_per_piece = 4
 
 // Keeping a junction costs about this much in each step too, so only effort beyond it is counted.
 const effort_per_step = 12.0
@@ -64,10 +64,11 @@ pub fn JunctionKeeper.keep(edit self, take junction: Junction) { @kept[junction.
 fn Junction.effort_to_make(self, network: Network, survivors: Survivors) -> F64 {
   proved require @is_exact(network, survivors)
 
-  var effort = F64(network.neighbors[@node].size) + effort_per_piece * F64(@touched.size - 1)
-  if survivors.measure is not :served { return effort }
-
-  effort += F64(network.demands_at[@node].size)
+  visits_demands = survivors.measure is :served
+  demand_count = if visits_demands { network.demands_at[@node].size } else { 0 }
+  var effort =
+    F64(network.neighbors[@node].size + demand_count + effort_per_piece * (@touched.size - 1))
+  if not visits_demands { return effort }
   for at in 1..@touched.size {
     for member in survivors.pieces.members[@touched.key_at(at)] {
       effort += F64(1 + network.demands_at[member].size)
