@@ -54,6 +54,8 @@ fn order_total(network: Network, order: [Int], measure: Measure, is_protected: [
     // The sum has the points that have been visited.
     invariant sum == total_from(network, order, measure, is_protected, done)
 
+    // Without this, the proof takes a long search.
+    prove step == done - 1
     proof value_is_direct(network, survivors)
     proof total_from_fits(network, order, measure, is_protected, step)
     sum += survivors.value()
